@@ -1,21 +1,56 @@
-// The rules that a site follows. A Ledger is all that a site saves, and each method that changes
-// one is a single save, which a crash can't tear.
+// The rules that a site follows. A Ledger is all that a site saves, and each public method that
+// changes one is a single save, which a crash can't tear.
+//
+// Snapshots follow Chandy and Lamport's algorithm. A site records its tanks when it starts a
+// snapshot or first gets its marker, and then sends a marker to each neighbor. Any transfer that it
+// gets from a neighbor between then and that neighbor's marker was in transit.
 import ./link { Link, Message }
-import ./stock { Liters, Site, Transfer }
+import ./snapshot { Part, Snapshot, SnapshotId }
+import ./stock { Liters, Site, Slot, Transfer }
 
 pub type Ledger {
   pub readonly site: Site,
   pub readonly opening: List<Liters>,  // what each tank held before any transfer
   pub readonly levels: List<Liters>,
   pub readonly links: [Link; 2],
+  pub readonly recordings: Map<SnapshotId, Part> = Map(),  // this site's own parts
+  pub readonly started: Size = 0,                          // how many snapshots it has started
 }
   // The tanks hold the opening stock, plus what came in, less what went out.
   claim @levels.sum() == @opening.sum() + @links[0].gain() + @links[1].gain()
 
+  // So did they at each recording, and its cuts agree with the logs.
+  claim every id, part in @recordings { is_true_part(@opening, @links, id, part) }
+
+  claim every slot: Slot {
+    every number, message in @links[slot].sent { is_backed(@recordings, slot, number, message) }
+  }
+
+pub spec fn is_true_part(opening: [Liters], links: [Link; 2], id: SnapshotId, part: Part) -> Bool {
+  links[0].bears_out(id, part.cuts[0])
+    and links[1].bears_out(id, part.cuts[1])
+    and part.levels.sum()
+      == opening.sum() + links[0].gain_at(part.cuts[0]) + links[1].gain_at(part.cuts[1])
+}
+
+// A site sends a marker only as it records, and sends no part but its own finished one.
+pub spec fn is_backed(
+  recordings: Map<SnapshotId, Part>,
+  slot: Slot,
+  number: Int,
+  message: Message,
+) -> Bool {
+  match message {
+    :transfer(_) => true
+    :marker(id) => recordings.get(id) is some(own) and own.cuts[slot].sent == number
+    :part(id, part) => recordings.get(id) == part and part.is_finished()
+  }
+}
+
 pub data NotEnoughOil { available: Liters }
 
 pub fn Ledger.new(site: Site, opening: [Liters]) -> Ledger {
-  Ledger { site, opening, levels: opening, links: [Link {}, Link {}] }
+  Ledger { site, opening, levels: opening, links: [Link.new(), Link.new()] }
 }
 
 // Takes the oil out of its tank and logs the message that carries it.
@@ -30,16 +65,69 @@ pub fn Ledger.send(edit self, transfer: Transfer) {
   if transfer.liters > available { fail NotEnoughOil { available } }
 
   @levels[transfer.source.index] = available - transfer.liters
-  @links[@site.slot_of(transfer.target.site)].sent.push(:transfer(transfer))
+  @links[@site.slot_of(transfer.target.site)].log_sent(:transfer(transfer))
+}
+
+pub fn Ledger.start_snapshot(edit self) -> SnapshotId {
+  @started += 1
+  id = SnapshotId { starter: @site, number: @started }
+  @record(id)
+  id
 }
 
 // Acts on the next message from a neighbor. The caller passes each one once, and in order.
-pub fn Ledger.receive(edit self, from: Site, message: Message) {
-  require from != @site
-
+pub fn Ledger.receive(edit self, slot: Slot, message: Message) {
   match message {
-    :transfer(transfer) => @levels[transfer.target.index] += transfer.liters
+    :transfer(transfer) => {
+      @levels[transfer.target.index] += transfer.liters
+      @links[slot].log_received(message)
+    }
+    :marker(id) => {
+      if not @recordings.has(id) { @record(id) }
+      @close_cut(id, slot)
+      @send_part_if_finished(id)
+    }
+    :part(_, _) => @links[slot].log_received(message)
   }
+}
 
-  @links[@site.slot_of(from)].received.push(message)
+// Records the tanks, and sends each neighbor a marker.
+fn Ledger.record(edit self, id: SnapshotId) {
+  require not @recordings.has(id)
+
+  cuts = [@links[0].mark(id), @links[1].mark(id)]
+  @recordings[id] = Part { levels: @levels, cuts }
+}
+
+// Takes in a neighbor's marker, which settles what was in transit from that neighbor.
+fn Ledger.close_cut(edit self, id: SnapshotId, slot: Slot) {
+  edit cut = @recordings[id].cuts[slot]
+  if cut.closing is not none { panic("a neighbor sends one marker for each snapshot") }
+
+  cut.closing = @links[slot].closing(cut)
+  @links[slot].log_received(:marker(id))
+}
+
+fn Ledger.send_part_if_finished(edit self, id: SnapshotId) {
+  part = @recordings[id]
+  if part.is_finished() and id.starter != @site {
+    @links[@site.slot_of(id.starter)].log_sent(:part(id, part))
+  }
+}
+
+// What this site has of a snapshot so far. Only the site that started it gets the others' parts.
+pub fn Ledger.snapshot(self, id: SnapshotId) -> Snapshot {
+  Snapshot {
+    id,
+    mill: @finished_part(id, :mill),
+    farm: @finished_part(id, :farm),
+    bottler: @finished_part(id, :bottler),
+  }
+}
+
+fn Ledger.finished_part(self, id: SnapshotId, site: Site) -> Part? {
+  if site != @site { return @links[@site.slot_of(site)].parts.get(id) }
+
+  own = try @recordings.get(id)
+  if own.is_finished() { own } else { none }
 }

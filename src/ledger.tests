@@ -13,7 +13,7 @@ test "a transfer leaves one tank and enters another" {
   expect mill.levels == [100, 20]
   expect mill.links[0].sent == [:transfer(transfer)] and mill.links[1].sent.is_empty()
 
-  farm.receive(:mill, :transfer(transfer))
+  farm.receive(0, :transfer(transfer))
   expect farm.levels == [7, 30]
 }
 
@@ -22,4 +22,49 @@ test "a tank can be emptied but not overdrawn" {
   expect mill.send(oil(:mill, :farm, 101)) fails NotEnoughOil { available: 100 }
   mill.send(oil(:mill, :farm, 100))
   expect mill.levels == [0, 50]
+}
+
+// Hands over the oldest message that one site has sent and the other hasn't received.
+fn pass_next(sender: Ledger, edit receiver: Ledger) {
+  slot = receiver.site.slot_of(sender.site)
+  number = receiver.links[slot].received.size
+  receiver.receive(slot, sender.links[sender.site.slot_of(receiver.site)].sent[number])
+}
+
+test "oil is in transit if it left before one recording and came after the other" {
+  var mill = Ledger.new(:mill, [100]), farm = Ledger.new(:farm, [20])
+  var bottler = Ledger.new(:bottler, [3])
+
+  mill.send(oil(:mill, :farm, 30))
+  id = farm.start_snapshot()
+  pass_next(farm, edit mill)  // the marker, on which the mill records
+  mill.send(oil(:mill, :farm, 5))
+  for _ in 0..3 { pass_next(mill, edit farm) }  // 30 liters, the marker and 5 liters
+
+  pass_next(farm, edit bottler)
+  pass_next(mill, edit bottler)
+  pass_next(bottler, edit mill)
+  expect farm.snapshot(id).missing() == [:mill, :farm, :bottler]
+
+  pass_next(bottler, edit farm)  // the last marker
+  pass_next(bottler, edit farm)  // the bottler's part
+  expect farm.snapshot(id).missing() == [:mill]
+  expect farm.snapshot(id).total() is none
+
+  pass_next(mill, edit farm)
+  snapshot = farm.snapshot(id)
+  expect snapshot.mill?.levels == [70] and snapshot.farm?.levels == [20]
+  expect snapshot.farm is some(part) and part.cuts[0].in_transit() == [oil(:mill, :farm, 30)]
+  expect snapshot.total() == 123
+  expect farm.levels == [55]
+}
+
+test "overlapping snapshots each keep their own recording" {
+  var mill = Ledger.new(:mill, [100])
+  first = mill.start_snapshot()
+  mill.send(oil(:mill, :bottler, 40))
+  second = mill.start_snapshot()
+  expect mill.recordings[first].levels == [100] and mill.recordings[second].levels == [60]
+  expect mill.links[1].sent
+    == [:marker(first), :transfer(oil(:mill, :bottler, 40)), :marker(second)]
 }

@@ -1,18 +1,83 @@
 // What a site has saved of its exchange with one neighbor.
 //
 // A message's number is its position in the sender's log. The receiver takes messages strictly in
-// that order, so its log is always the start of the sender's.
+// that order, so its log is always the start of the sender's. Markers are numbered along with
+// transfers, so their numbers say which side of a marker a transfer is on, whichever arrives first.
+import ./snapshot { Closing, Cut, Part, SnapshotId }
 import ./stock { Transfer }
 
-pub type Message = transfer(Transfer)
+pub type Message = transfer(Transfer) | marker(SnapshotId) | part(SnapshotId, Part)
 
-pub data Link { sent: List<Message> = [], received: List<Message> = [] }
+pub type Link {
+  pub readonly sent: List<Message> = [],
+  pub readonly received: List<Message> = [],
+  pub readonly parts: Map<SnapshotId, Part> = Map(),  // an index of the parts in `received`
+}
+  claim every id, part in @parts { @received.has(:part(id, part)) }
+
+pub fn Link.new() -> Link { Link {} }
+
+pub fn Link.log_sent(edit self, take message: Message) { @sent.push(message) }
+
+pub fn Link.log_received(edit self, take message: Message) {
+  if message is :part(id, part) { @parts[id] = part }
+  @received.push(message)
+}
 
 pub spec fn oil_in(messages: [Message]) -> Int {
-  messages.sum(message => match message {
-    :transfer(transfer) => transfer.liters
-  })
+  messages.sum(message => if message is :transfer(transfer) { transfer.liters } else { 0 })
+}
+
+pub spec fn transfers_in(messages: [Message]) -> [Transfer] {
+  claim result.sum(transfer => transfer.liters) == oil_in(messages)
+
+  last = messages.last() else return []
+  earlier = transfers_in(messages[..messages.size - 1])
+  if last is :transfer(transfer) { earlier + [transfer] } else { earlier }
 }
 
 // How much more oil has come in over this link than has gone out.
 pub spec fn Link.gain(self) -> Int { oil_in(@received) - oil_in(@sent) }
+
+// The same, at the time of a recording.
+pub spec fn Link.gain_at(self, cut: Cut) -> Int {
+  oil_in(@received.first_items(cut.received)) - oil_in(@sent.first_items(cut.sent))
+}
+
+// Whether a cut says truly where this snapshot's markers are in the logs, and what was in transit.
+pub spec fn Link.bears_out(self, id: SnapshotId, cut: Cut) -> Bool {
+  cut.sent < @sent.size
+    and @sent[cut.sent] == :marker(id)
+    and cut.received <= @received.size
+    and if cut.closing is some(closing) {
+      cut.received <= closing.marker < @received.size
+        and @received[closing.marker] == :marker(id)
+        and closing.in_transit == transfers_in(@received[cut.received..closing.marker])
+    } else {
+      true
+    }
+}
+
+// Logs this site's marker, and returns the place where it cuts the link.
+pub fn Link.mark(edit self, id: SnapshotId) -> Cut {
+  cut = Cut { sent: @sent.size, received: @received.size }
+  @sent.push(:marker(id))
+  cut
+}
+
+// Closes a cut, when the neighbor's marker is the next message to be received.
+pub fn Link.closing(self, cut: Cut) -> Closing {
+  require cut.received <= @received.size
+  claim result.marker == @received.size
+  claim result.in_transit == transfers_in(@received[cut.received..])
+
+  var in_transit = List<Transfer>()
+  since = @received[cut.received..]
+  for at, message in since {
+    invariant in_transit == transfers_in(since[..at])
+
+    if message is :transfer(transfer) { in_transit.push(transfer) }
+  }
+
+  Closing { marker: @received.size, in_transit }
+}

@@ -1,0 +1,55 @@
+// A snapshot, and the part of it that each site records.
+import ./stock { Liters, Site, Transfer }
+
+// Each site numbers the snapshots that it starts from 1, so any number of them can overlap.
+pub data SnapshotId { starter: Site, number: Size }
+
+// Where a site's recording falls among the messages of one of its links.
+pub data Cut {
+  sent: Size,                // how many it had sent, which is also the number of its own marker
+  received: Size,            // how many it had received
+  closing: Closing? = none,  // none until the neighbor's marker has come
+}
+
+// The number of the neighbor's marker, and the transfers that came between the recording and it.
+pub data Closing { marker: Size, in_transit: List<Transfer> }
+
+pub data Part { levels: List<Liters>, cuts: [Cut; 2] }
+
+pub fn Cut.in_transit(self) -> [Transfer] {
+  if @closing is some(closing) { closing.in_transit } else { [] }
+}
+
+pub fn Part.is_finished(self) -> Bool {
+  @cuts[0].closing is not none and @cuts[1].closing is not none
+}
+
+pub fn Part.liters(self) -> Int {
+  @levels.sum()
+    + @cuts[0].in_transit().sum(transfer => transfer.liters)
+    + @cuts[1].in_transit().sum(transfer => transfer.liters)
+}
+
+// The finished parts that have reached the site that started the snapshot.
+pub data Snapshot { id: SnapshotId, mill: Part?, farm: Part?, bottler: Part? }
+
+pub fn Snapshot.part(self, site: Site) -> read Part? {
+  match site {
+    :mill => @mill
+    :farm => @farm
+    :bottler => @bottler
+  }
+}
+
+pub fn Snapshot.missing(self) -> List<Site> {
+  claim every site: Site { result.has(site) == (@part(site) is none) }
+
+  Site.all.filter(site => @part(site) is none)
+}
+
+pub fn Snapshot.total(self) -> Int? {
+  // There's a total just when no site's part is missing.
+  claim (result is none) == (@mill is none or @farm is none or @bottler is none)
+
+  (try @part(:mill)).liters() + (try @part(:farm)).liters() + (try @part(:bottler)).liters()
+}
