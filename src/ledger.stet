@@ -75,6 +75,8 @@ pub fn Ledger.start_snapshot(edit self) -> SnapshotId {
   id
 }
 
+pub fn Ledger.acknowledge(edit self, slot: Slot, count: Size) { @links[slot].acknowledge(count) }
+
 // Acts on the next message from a neighbor. The caller passes each one once, and in order.
 pub fn Ledger.receive(edit self, slot: Slot, message: Message) {
   match message {

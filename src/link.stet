@@ -10,6 +10,7 @@ pub type Message = transfer(Transfer) | marker(SnapshotId) | part(SnapshotId, Pa
 
 pub type Link {
   pub readonly sent: List<Message> = [],
+  pub readonly acknowledged: Size = 0,  // how many of those the neighbor has said that it saved
   pub readonly received: List<Message> = [],
   pub readonly parts: Map<SnapshotId, Part> = Map(),  // an index of the parts in `received`
 }
@@ -18,6 +19,13 @@ pub type Link {
 pub fn Link.new() -> Link { Link {} }
 
 pub fn Link.log_sent(edit self, take message: Message) { @sent.push(message) }
+
+// Acknowledgments can overtake each other, so an older one changes nothing.
+pub fn Link.acknowledge(edit self, count: Size) {
+  require count <= @sent.size
+
+  @acknowledged = max(@acknowledged, count)
+}
 
 pub fn Link.log_received(edit self, take message: Message) {
   if message is :part(id, part) { @parts[id] = part }
