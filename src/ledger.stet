@@ -47,6 +47,14 @@ pub spec fn is_backed(
   }
 }
 
+// Whether this is the same site's ledger, and it still resends all that it did before.
+pub spec fn Ledger.follows(self, before: Ledger) -> Bool {
+  @site == before.site and @opening == before.opening and every slot: Slot {
+    before.links[slot].sent.is_prefix_of(@links[slot].sent)
+      and @links[slot].acknowledged == before.links[slot].acknowledged
+  }
+}
+
 pub data NotEnoughOil { available: Liters }
 
 pub fn Ledger.new(site: Site, opening: [Liters]) -> Ledger {

@@ -16,6 +16,14 @@ pub type Payload =
   | message(number: Size, Message)
   | ack(count: Size)  // says that the first `count` messages are saved
 
+// Whether a payload says only what's saved in this link.
+pub spec fn is_saved_in(link: Link, payload: Payload) -> Bool {
+  match payload {
+    :message(number, message) => link.sent.get(number) == message
+    :ack(count) => count <= link.received.size
+  }
+}
+
 // What a node remembers of one link, and forgets in a crash.
 pub data Session {
   held: Map<Size, Message> = Map(),  // by number, the messages that have come but aren't saved
@@ -43,8 +51,28 @@ pub fn Node.send(edit self, transfer: Transfer) { @ledger.send(transfer) }
 pub fn Node.start_snapshot(edit self) -> SnapshotId { @ledger.start_snapshot() }
 
 // Takes a packet from the network. A message goes only as far as memory, until `save_next`.
-pub fn Node.accept(edit self, slot: Slot, take payload: Payload) -> Arrival {
-  match take payload {
+pub fn Node.accept(edit self, slot: Slot, payload: Payload) -> Arrival {
+  spec before = old self
+
+  // The logs are left alone, and all that the node learns is what the packet says.
+  claim @ledger.site == before.ledger.site and @ledger.opening == before.ledger.opening
+  claim every side: Slot {
+    link = @ledger.links[side]
+    earlier = before.ledger.links[side]
+    link.sent == earlier.sent
+      and link.received == earlier.received
+      and (link.acknowledged == earlier.acknowledged
+        or side == slot and payload == :ack(link.acknowledged))
+  }
+
+  claim every side: Slot {
+    every number, held in @sessions[side].held {
+      before.sessions[side].held.get(number) == held
+        or side == slot and payload == :message(number, held)
+    }
+  }
+
+  match payload {
     :message(number, message) => @sessions[slot].hold(@ledger.links[slot], number, message)
     :ack(count) => {
       if count <= @ledger.links[slot].acknowledged { return :repeated }
@@ -75,6 +103,18 @@ pub fn Node.next_to_save(self, slot: Slot) -> read Message? {
 
 // Acts on that message and saves the outcome. Does nothing if it hasn't come.
 pub fn Node.save_next(edit self, slot: Slot) {
+  spec before = old self
+
+  // The link gains just that message, and nothing that was sent is taken back.
+  claim @ledger.links[slot].received
+    == before.ledger.links[slot].received
+      + if before.next_to_save(slot) is some(next) { [next] } else { [] }
+  claim @ledger.links[1 - slot].received == before.ledger.links[1 - slot].received
+  claim @ledger.follows(before.ledger)
+  claim every side: Slot {
+    every number, held in @sessions[side].held { before.sessions[side].held.get(number) == held }
+  }
+
   message = @sessions[slot].held.swap_remove(@ledger.links[slot].received.size) else return
   @ledger.receive(slot, message)
   @sessions[slot].owes_ack = true
@@ -83,6 +123,8 @@ pub fn Node.save_next(edit self, slot: Slot) {
 // Returns what to send this neighbor now, and should be called once a tick. After `patience` ticks
 // with no progress, that includes the messages that haven't been acknowledged.
 pub fn Node.transmit(edit self, slot: Slot, patience: Size) -> List<Payload> {
+  claim every payload in result { is_saved_in(@ledger.links[slot], payload) }
+
   link = @ledger.links[slot]
   edit session = @sessions[slot]
   session.ticks_waited += 1

@@ -1,0 +1,139 @@
+// The three nodes, and the packets that are on their way between them.
+//
+// This module has no clock and no luck. Its caller may deliver, lose or repeat any packet and crash
+// any node, in any order, so the claims here hold for every run that a network could produce.
+import ./ledger { Ledger }
+import ./link { Link, oil_in }
+import ./node { Arrival, Node, Payload, Session, is_saved_in }
+import ./snapshot { SnapshotId }
+import ./stock { Liters, Site, Slot, Transfer, neighbor }
+
+pub data Packet { from: Site, to: Site, payload: Payload } where from != to
+pub type PacketId = distinct Size
+
+pub type Cluster {
+  nodes: [Node; 3],
+  in_flight: Map<PacketId, Packet> = Map(),
+  packets_made: Size = 0,
+}
+  claim every site: Site { @nodes[Int(site)].ledger.site == site }
+  claim every from: Site {
+    every to: Site {
+      if from != to { is_in_step(@nodes, from, to) }
+    }
+  }
+  claim every _, packet in @in_flight { is_genuine(@nodes, packet) }
+  claim every method { @opening_stock() == (old self).opening_stock() }
+
+spec fn link_of(nodes: [Node; 3], site: Site, peer: Site) -> Link {
+  nodes[Int(site)].ledger.links[slot_for(site, peer)]
+}
+
+spec fn session_of(nodes: [Node; 3], site: Site, peer: Site) -> Session {
+  nodes[Int(site)].sessions[slot_for(site, peer)]
+}
+
+spec fn slot_for(site: Site, peer: Site) -> Slot {
+  if neighbor(site, 0) == peer { 0 } else { 1 }
+}
+
+// The receiver has taken the sender's messages once each and in order, holds none but the sender's,
+// and has saved all those that the sender has stopped resending.
+spec fn is_in_step(nodes: [Node; 3], from: Site, to: Site) -> Bool {
+  sender = link_of(nodes, from, to)
+  receiver = link_of(nodes, to, from)
+  receiver.received.is_prefix_of(sender.sent)
+    and sender.acknowledged <= receiver.received.size
+    and every number, message in session_of(nodes, to, from).held {
+      sender.sent.get(number) == message
+    }
+}
+
+// A packet says only what its sender has saved.
+spec fn is_genuine(nodes: [Node; 3], packet: Packet) -> Bool {
+  is_saved_in(link_of(nodes, packet.from, packet.to), packet.payload)
+}
+
+pub fn Cluster.new(mill: [Liters], farm: [Liters], bottler: [Liters]) -> Cluster {
+  claim result.opening_stock() == mill.sum() + farm.sum() + bottler.sum()
+
+  Cluster {
+    nodes: [
+      Node.start(Ledger.new(:mill, mill)),
+      Node.start(Ledger.new(:farm, farm)),
+      Node.start(Ledger.new(:bottler, bottler)),
+    ],
+  }
+}
+
+pub spec fn Cluster.opening_stock(self) -> Int {
+  @nodes[0].ledger.opening.sum() + @nodes[1].ledger.opening.sum() + @nodes[2].ledger.opening.sum()
+}
+
+pub fn Cluster.node(self, site: Site) -> read Node { @nodes[Int(site)] }
+
+pub fn Cluster.packet(self, id: PacketId) -> read Packet { @in_flight[id] }
+
+pub fn Cluster.send(edit self, transfer: Transfer) {
+  @nodes[Int(transfer.source.site)].send(transfer)
+}
+
+pub fn Cluster.start_snapshot(edit self, site: Site) -> SnapshotId {
+  @nodes[Int(site)].start_snapshot()
+}
+
+pub fn Cluster.save_next(edit self, site: Site, slot: Slot) { @nodes[Int(site)].save_next(slot) }
+
+pub fn Cluster.crash(edit self, site: Site) { @nodes[Int(site)].lose_memory() }
+
+// Puts in flight what a site has to send a neighbor in this tick.
+pub fn Cluster.transmit(edit self, from: Site, slot: Slot, patience: Size) -> List<PacketId> {
+  to = neighbor(from, slot)
+  payloads = @nodes[Int(from)].transmit(slot, patience)
+  var ids = List<PacketId>()
+  for payload in payloads { ids.push(@launch(Packet { from, to, payload })) }
+  ids
+}
+
+fn Cluster.launch(edit self, take packet: Packet) -> PacketId {
+  proved require is_genuine(@nodes, packet)
+
+  id = PacketId(@packets_made)
+  @packets_made += 1
+  @in_flight[id] = packet
+  id
+}
+
+// Makes a second copy of a packet.
+pub fn Cluster.repeat(edit self, id: PacketId) -> PacketId { @launch(@in_flight[id]) }
+
+pub fn Cluster.lose(edit self, id: PacketId) {
+  _ = @in_flight.swap_remove(id) else panic("the packet is in flight")
+}
+
+pub fn Cluster.deliver(edit self, id: PacketId) -> Arrival {
+  packet = @in_flight.swap_remove(id) else panic("the packet is in flight")
+  @nodes[Int(packet.to)].accept(packet.to.slot_of(packet.from), packet.payload)
+}
+
+spec fn Cluster.in_tanks(self) -> Int {
+  @nodes[0].ledger.levels.sum() + @nodes[1].ledger.levels.sum() + @nodes[2].ledger.levels.sum()
+}
+
+// The oil in the messages that one site has saved as sent, and the other hasn't saved as received.
+spec fn Cluster.on_its_way(self, from: Site, to: Site) -> Int {
+  sent = link_of(@nodes, from, to).sent
+  oil_in(sent[min(link_of(@nodes, to, from).received.size, sent.size)..])
+}
+
+// Whatever has been lost, repeated or forgotten, the opening stock is in the tanks or on its way.
+pub proof fn no_oil_is_lost_or_made(cluster: Cluster) {
+  claim cluster.opening_stock()
+    == cluster.in_tanks()
+      + cluster.on_its_way(:mill, :farm)
+      + cluster.on_its_way(:farm, :mill)
+      + cluster.on_its_way(:mill, :bottler)
+      + cluster.on_its_way(:bottler, :mill)
+      + cluster.on_its_way(:farm, :bottler)
+      + cluster.on_its_way(:bottler, :farm)
+}
