@@ -2,10 +2,12 @@
 //
 // This module has no clock and no luck. Its caller may deliver, lose or repeat any packet and crash
 // any node, in any order, so the claims here hold for every run that a network could produce.
+part proofs/counting
+
 import ./ledger { Ledger }
-import ./link { Link, oil_in }
+import ./link { Link, oil_in, transfers_in }
 import ./node { Arrival, Node, Payload, Session, is_saved_in }
-import ./snapshot { SnapshotId }
+import ./snapshot { Part, Snapshot, SnapshotId }
 import ./stock { Liters, Site, Slot, Transfer, neighbor }
 
 pub data Packet { from: Site, to: Site, payload: Payload } where from != to
@@ -136,4 +138,69 @@ pub proof fn no_oil_is_lost_or_made(cluster: Cluster) {
       + cluster.on_its_way(:bottler, :mill)
       + cluster.on_its_way(:farm, :bottler)
       + cluster.on_its_way(:bottler, :farm)
+}
+
+// What the site that started a snapshot has of it so far.
+pub fn Cluster.snapshot(self, id: SnapshotId) -> Snapshot {
+  // Any part that it has is the one that its site recorded and finished.
+  claim every site: Site {
+    if result.part(site) is some(part) { @has_finished(site, id, part) }
+  }
+
+  // Each transfer is on the same side of the count for its sender as for its receiver.
+  claim every from: Site {
+    every to: Site {
+      if from != to and result.part(from) is some(sender) and result.part(to) is some(receiver) {
+        @cuts_agree(from, sender, to, receiver)
+      }
+    }
+  }
+
+  // A total is the opening stock, to the liter.
+  claim if result.total() is some(liters) { liters == @opening_stock() }
+
+  snapshot = @nodes[Int(id.starter)].ledger.snapshot(id)
+  prove every site: Site {
+    if snapshot.part(site) is some(part) { @has_finished(site, id, part) }
+  }
+
+  prove every from: Site {
+    every to: Site {
+      if from != to
+          and snapshot.part(from) is some(sender)
+          and snapshot.part(to) is some(receiver) {
+        @cuts_agree(from, sender, to, receiver)
+      }
+    }
+  } by {
+    if from != to and snapshot.part(from) is some(sender) and snapshot.part(to) is some(receiver) {
+      link_is_counted_once(self, id, from, sender, to, receiver)
+    }
+  }
+
+  prove if snapshot.total() is some(liters) { liters == @opening_stock() } by {
+    if snapshot.mill is some(mill)
+        and snapshot.farm is some(farm)
+        and snapshot.bottler is some(bottler) {
+      prove snapshot.part(:mill) == mill
+        and snapshot.part(:farm) == farm
+        and snapshot.part(:bottler) == bottler
+      parts_add_up(self, id, mill, farm, bottler)
+    }
+  }
+
+  snapshot
+}
+
+spec fn Cluster.has_finished(self, site: Site, id: SnapshotId, part: Part) -> Bool {
+  @nodes[Int(site)].ledger.recordings.get(id) == part and part.is_finished()
+}
+
+// The receiver's tanks hold nothing that was sent after the sender recorded. Of what was sent
+// before, all that they don't hold is listed as in transit, once, and nothing else is.
+spec fn Cluster.cuts_agree(self, from: Site, sender: Part, to: Site, receiver: Part) -> Bool {
+  log = link_of(@nodes, from, to).sent
+  sent = sender.cuts[slot_for(from, to)].sent
+  cut = receiver.cuts[slot_for(to, from)]
+  cut.received <= sent <= log.size and cut.in_transit() == transfers_in(log[cut.received..sent])
 }

@@ -55,6 +55,10 @@ pub spec fn Ledger.follows(self, before: Ledger) -> Bool {
   }
 }
 
+spec fn adjusted(levels: [Int], index: Int, change: Int) -> [Int] {
+  if 0 <= index < levels.size { levels.with_item_at(index, levels[index] + change) } else { [] }
+}
+
 pub data NotEnoughOil { available: Liters }
 
 pub fn Ledger.new(site: Site, opening: [Liters]) -> Ledger {
@@ -68,6 +72,9 @@ pub fn Ledger.send(edit self, transfer: Transfer) {
   // Only a lack of oil stops a transfer.
   claim fails == (transfer.liters > (old @levels)[transfer.source.index])
   claim if fails { identical(self, old self) }
+  claim if succeeds {
+    @levels == adjusted(old @levels, transfer.source.index, -transfer.liters)
+  }
 
   available = @levels[transfer.source.index]
   if transfer.liters > available { fail NotEnoughOil { available } }
@@ -87,6 +94,11 @@ pub fn Ledger.acknowledge(edit self, slot: Slot, count: Size) { @links[slot].ack
 
 // Acts on the next message from a neighbor. The caller passes each one once, and in order.
 pub fn Ledger.receive(edit self, slot: Slot, message: Message) {
+  claim match message {
+    :transfer(transfer) => @levels == adjusted(old @levels, transfer.target.index, transfer.liters)
+    :marker(_) | :part(_, _) => @levels == old @levels
+  }
+
   match message {
     :transfer(transfer) => {
       @levels[transfer.target.index] += transfer.liters
@@ -104,6 +116,12 @@ pub fn Ledger.receive(edit self, slot: Slot, message: Message) {
 // Records the tanks, and sends each neighbor a marker.
 fn Ledger.record(edit self, id: SnapshotId) {
   require not @recordings.has(id)
+
+  // The tanks and both links are recorded at the same moment.
+  claim @recordings.get(id) is some(part) and part.levels == old @levels and every slot: Slot {
+    link = (old @links)[slot]
+    part.cuts[slot].sent == link.sent.size and part.cuts[slot].received == link.received.size
+  }
 
   cuts = [@links[0].mark(id), @links[1].mark(id)]
   @recordings[id] = Part { levels: @levels, cuts }

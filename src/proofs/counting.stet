@@ -1,0 +1,51 @@
+// Why a finished snapshot counts each liter once.
+part of cluster
+
+// The marker that closed the receiver's cut is the only one that the sender ever sent it, so both
+// ends cut the link at the same message.
+proof fn link_is_counted_once(
+  cluster: Cluster,
+  id: SnapshotId,
+  from: Site,
+  sender: Part,
+  to: Site,
+  receiver: Part,
+) {
+  require from != to
+  require cluster.has_finished(from, id, sender) and cluster.has_finished(to, id, receiver)
+
+  spec sent = link_of(cluster.nodes, from, to).sent
+  spec received = link_of(cluster.nodes, to, from).received
+  spec outgoing = sender.cuts[slot_for(from, to)]
+  spec incoming = receiver.cuts[slot_for(to, from)]
+  claim cluster.cuts_agree(from, sender, to, receiver)
+  claim oil_in(sent.first_items(outgoing.sent))
+    == oil_in(received.first_items(incoming.received))
+      + incoming.in_transit().sum(transfer => transfer.liters)
+
+  prove is_in_step(cluster.nodes, from, to)
+  prove link_of(cluster.nodes, to, from).bears_out(id, incoming)
+  if incoming.closing is some(closing) {
+    prove sent[closing.marker] == :marker(id)
+    prove closing.marker == outgoing.sent
+    prove received[incoming.received..closing.marker] == sent[incoming.received..closing.marker]
+    prove sent[..outgoing.sent]
+      == received[..incoming.received] + sent[incoming.received..closing.marker]
+  }
+}
+
+// Each site's tanks are its opening stock plus what came in less what went out. Those amounts
+// cancel on each of the six links, apart from what's in transit.
+proof fn parts_add_up(cluster: Cluster, id: SnapshotId, mill: Part, farm: Part, bottler: Part) {
+  require cluster.has_finished(:mill, id, mill)
+  require cluster.has_finished(:farm, id, farm)
+  require cluster.has_finished(:bottler, id, bottler)
+  claim mill.liters() + farm.liters() + bottler.liters() == cluster.opening_stock()
+
+  link_is_counted_once(cluster, id, :mill, mill, :farm, farm)
+  link_is_counted_once(cluster, id, :farm, farm, :mill, mill)
+  link_is_counted_once(cluster, id, :mill, mill, :bottler, bottler)
+  link_is_counted_once(cluster, id, :bottler, bottler, :mill, mill)
+  link_is_counted_once(cluster, id, :farm, farm, :bottler, bottler)
+  link_is_counted_once(cluster, id, :bottler, bottler, :farm, farm)
+}
