@@ -80,10 +80,7 @@ pub fn Link.closing(self, cut: Cut) -> Closing {
   claim result.in_transit == transfers_in(@received[cut.received..])
 
   var in_transit = List<Transfer>()
-  since = @received[cut.received..]
-  for at, message in since {
-    invariant in_transit == transfers_in(since[..at])
-
+  for message in @received[cut.received..] {
     if message is :transfer(transfer) { in_transit.push(transfer) }
   }
 

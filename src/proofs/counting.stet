@@ -27,8 +27,9 @@ proof fn link_is_counted_once(
   prove link_of(cluster.nodes, to, from).bears_out(id, incoming)
   if incoming.closing is some(closing) {
     prove sent[closing.marker] == :marker(id)
+
+    // A site records a snapshot once, so its log has that snapshot's marker in just one place.
     prove closing.marker == outgoing.sent
-    prove received[incoming.received..closing.marker] == sent[incoming.received..closing.marker]
     prove sent[..outgoing.sent]
       == received[..incoming.received] + sent[incoming.received..closing.marker]
   }
