@@ -1,0 +1,90 @@
+// Decides the fate of each packet: whether it's lost or repeated, and how long it takes.
+import random
+import ./cluster { Packet }
+import ./node { Payload }
+import ./stock { Site }
+
+pub type Percent = Int where 0 <= it <= 100
+pub type Ticks = Int where 1 <= it <= 1_000_000
+pub data Span { shortest: Ticks, longest: Ticks } where shortest <= longest
+
+pub fn happens(chance: Percent, edit rng: random.Rng) -> Bool { rng.below(100) < chance }
+
+pub fn Span.draw(self, edit rng: random.Rng) -> Ticks { rng.between(@shortest, @longest) }
+
+pub type Kind = transfer | marker | part | ack
+pub type Mishap = lose | repeat | delay(Ticks)
+
+// The packets of one kind that go one way on one link.
+pub data Traffic { kind: Kind, from: Site, to: Site }
+
+pub type Change =
+  | loss(Percent)
+  | repeats(Percent)
+  | delay(Span)
+  | cut(Site, Site)  // loses all that either sends the other
+  | mend(Site, Site)
+  | plan(Traffic, Mishap)  // befalls the next such packet, in place of its luck
+
+pub type Network {
+  loss: Percent = 0,
+  repeats: Percent = 0,
+  delay: Span = Span { shortest: 1, longest: 1 },
+  cut: Set<(Site, Site)> = Set(),
+  planned: Map<Traffic, Deque<Mishap>> = Map(),
+}
+
+// Starts as a perfect network, on which every packet takes one tick.
+pub fn Network.new() -> Network { Network {} }
+
+pub fn Network.apply(edit self, change: Change) {
+  match change {
+    :loss(chance) => @loss = chance
+    :repeats(chance) => @repeats = chance
+    :delay(span) => @delay = span
+    :cut(a, b) => @cut.extend([(a, b), (b, a)])
+    :mend(a, b) => @cut.retain(ends => ends != (a, b) and ends != (b, a))
+    :plan(traffic, mishap) => @planned.get_or_insert(traffic, Deque()).push_back(mishap)
+  }
+}
+
+// How long a node should wait for an acknowledgment: the slowest round trip, and a margin.
+pub fn Network.patience(self) -> Size { 2 * @delay.longest + 8 }
+
+pub type Fate = lost | once(Ticks) | twice(Ticks, Ticks)
+
+pub fn Network.fate(edit self, packet: Packet, edit rng: random.Rng) -> Fate {
+  if @cut.has((packet.from, packet.to)) { return :lost }
+
+  match @next_planned(packet) else @draw_mishap(edit rng) {
+    none => :once(@delay.draw(edit rng))
+    some(:lose) => :lost
+    some(:repeat) => :twice(@delay.draw(edit rng), @delay.draw(edit rng))
+    some(:delay(ticks)) => :once(ticks)
+  }
+}
+
+fn Network.next_planned(edit self, packet: Packet) -> Mishap? {
+  traffic = Traffic { kind: kind_of(packet.payload), from: packet.from, to: packet.to }
+  edit mishaps = @planned.get(traffic) else return none
+  mishaps.pop_front()
+}
+
+fn Network.draw_mishap(self, edit rng: random.Rng) -> Mishap? {
+  if happens(@loss, edit rng) {
+    :lose
+  } else if happens(@repeats, edit rng) {
+    :repeat
+  } else {
+    none
+  }
+}
+
+fn kind_of(payload: Payload) -> Kind {
+  match payload {
+    :message(_, :transfer(_)) => :transfer
+    :message(_, :marker(_)) => :marker
+    :message(_, :part(_, _)) => :part
+    :ack(_) => :ack
+  }
+}
