@@ -1,0 +1,210 @@
+// Drives a cluster tick by tick, over the network and through crashes. All its luck comes from one
+// seed, so a run can be replayed.
+import random
+import ./cluster { Cluster, Packet, PacketId }
+import ./link { Message }
+import ./network { Change, Network, Percent, Span, Ticks, happens }
+import ./node { Arrival }
+import ./snapshot { Snapshot, SnapshotId }
+import ./stock { Liters, Site, Slot, Transfer, neighbor }
+
+// The points in a node's work where a crash costs it something.
+pub type CrashPoint =
+  | saving   // a message has come, and what it changes isn't saved yet
+  | sending  // something is saved, and the neighbor hasn't been told yet
+
+pub data Crashes { chance: Percent, downtime: Span }
+
+pub type Command =
+  | send(Transfer)
+  | snapshot(Site)
+  | wait(Ticks)
+  | network(Change)
+  | crashes(Crashes)
+  | crash(Site)  // now, and until it's restarted
+  | crash_before(Site, CrashPoint)
+  | restart(Site)
+
+// Why a command did nothing.
+pub type Refusal = down(Site) | running(Site) | not_enough_oil(Transfer, available: Liters)
+
+pub type Event =
+  | dispatched(Transfer)
+  | recorded(Site, SnapshotId)
+  | saved(Site, from: Site, Message)
+  | sent(Packet, network.Fate)
+  | arrived(Packet, Arrival)
+  | missed(Packet)  // its receiver was down
+  | crashed(Site, CrashPoint?)
+  | restarted(Site)
+
+type Status = running | doomed(CrashPoint) | down(until: Int?)
+
+pub type Simulation {
+  pub readonly cluster: Cluster,
+  pub readonly now: Int = 0,
+  started: List<SnapshotId> = [],
+  statuses: [Status; 3] = [:running; 3],
+  network: Network,
+  crashes: Crashes? = none,
+  rng: random.Rng,
+  arrivals: Map<Int, List<PacketId>> = Map(),  // by tick
+  events: List<(Int, Event)> = [],  // those that the caller hasn't been told of, with their ticks
+}
+
+pub fn Simulation.new(take cluster: Cluster, seed: Int) -> Simulation {
+  Simulation { cluster, network: Network.new(), rng: random.new(seed) }
+}
+
+// Every snapshot so far, in the order in which they were started.
+pub fn Simulation.snapshots(self) -> List<Snapshot> { @started.map(id => @cluster.snapshot(id)) }
+
+// Carries out a command, and passes `observe` each event with its tick. Fails with a Refusal.
+pub fn Simulation.run(edit self, command: Command, observe: fn(Int, Event)) {
+  match command {
+    :send(transfer) => @send(transfer)
+    :snapshot(site) => @start_snapshot(site)
+    :wait(ticks) => for _ in 0..ticks {
+      @tick()
+      @report_events(observe)
+    }
+    :network(change) => @network.apply(change)
+    :crashes(crashes) => @crashes = crashes
+    :crash(site) => {
+      if @is_up(site) { @crash(site, none) }
+      @statuses[Int(site)] = :down(none)
+    }
+    :crash_before(site, point) => {
+      @refuse_if_down(site)
+      @statuses[Int(site)] = :doomed(point)
+    }
+    :restart(site) => {
+      if @is_up(site) { fail Refusal.running(site) }
+      @restart(site)
+    }
+  }
+
+  @report_events(observe)
+}
+
+fn Simulation.note(edit self, take event: Event) { @events.push((@now, event)) }
+
+fn Simulation.report_events(edit self, observe: fn(Int, Event)) {
+  for (tick, event) in @events { observe(tick, event) }
+  @events.clear()
+}
+
+fn Simulation.is_up(self, site: Site) -> Bool { @statuses[Int(site)] is not :down(_) }
+
+fn Simulation.refuse_if_down(self, site: Site) {
+  if not @is_up(site) { fail Refusal.down(site) }
+}
+
+fn Simulation.send(edit self, transfer: Transfer) {
+  @refuse_if_down(transfer.source.site)
+  @cluster.send(transfer) catch e { fail Refusal.not_enough_oil(transfer, e.available) }
+  @note(:dispatched(transfer))
+}
+
+fn Simulation.start_snapshot(edit self, site: Site) {
+  @refuse_if_down(site)
+  id = @cluster.start_snapshot(site)
+  @started.push(id)
+  @note(:recorded(site, id))
+}
+
+// Sites send, time passes, packets arrive, and sites save what they've got.
+fn Simulation.tick(edit self) {
+  for site in Site.all {
+    for slot in 0..2 { @transmit(site, slot) }
+  }
+
+  @now += 1
+  for site in Site.all {
+    if @statuses[Int(site)] == :down(@now) { @restart(site) }
+  }
+
+  for id in @arrivals.swap_remove(@now) else [] { @deliver(id) }
+  for site in Site.all {
+    for slot in 0..2 { @save_arrivals(site, slot) }
+  }
+}
+
+fn Simulation.transmit(edit self, site: Site, slot: Slot) {
+  if not @is_up(site) { return }
+  ids = @cluster.transmit(site, slot, @network.patience())
+  if ids.is_empty() { return }
+
+  has_crashed = @maybe_crash(site, :sending)
+  for id in ids {
+    if has_crashed { @cluster.lose(id) } else { @launch(id) }
+  }
+}
+
+fn Simulation.launch(edit self, id: PacketId) {
+  fate = @network.fate(@cluster.packet(id), edit @rng)
+  @note(:sent(@cluster.packet(id), fate))
+  match fate {
+    :lost => @cluster.lose(id)
+    :once(delay) => @schedule(id, delay)
+    :twice(delay, second_delay) => {
+      @schedule(id, delay)
+      second = @cluster.repeat(id)
+      @schedule(second, second_delay)
+    }
+  }
+}
+
+fn Simulation.schedule(edit self, id: PacketId, delay: Ticks) {
+  @arrivals.get_or_insert(@now + delay, []).push(id)
+}
+
+fn Simulation.deliver(edit self, id: PacketId) {
+  packet = copy @cluster.packet(id)
+  if @is_up(packet.to) {
+    arrival = @cluster.deliver(id)
+    @note(:arrived(packet, arrival))
+  } else {
+    @cluster.lose(id)
+    @note(:missed(packet))
+  }
+}
+
+// A site that's down has nothing to save, since it lost its memory as it crashed.
+fn Simulation.save_arrivals(edit self, site: Site, slot: Slot) {
+  loop {
+    message = copy @cluster.node(site).next_to_save(slot) else return
+    if @maybe_crash(site, :saving) { return }
+
+    if message is :marker(id) and not @cluster.node(site).ledger.recordings.has(id) {
+      @note(:recorded(site, id))
+    }
+
+    @cluster.save_next(site, slot)
+    @note(:saved(site, neighbor(site, slot), message))
+  }
+}
+
+// Crashes the site if the script or its luck says so, and returns whether it did.
+fn Simulation.maybe_crash(edit self, site: Site, point: CrashPoint) -> Bool {
+  until: Int? = match @statuses[Int(site)] {
+    :doomed(planned) if planned == point => none
+    :running if @crashes is some(crashes) and happens(crashes.chance, edit @rng) =>
+      @now + crashes.downtime.draw(edit @rng)
+    else => return false
+  }
+
+  @crash(site, point)
+  @statuses[Int(site)] = :down(until)
+  true
+}
+
+fn Simulation.crash(edit self, site: Site, point: CrashPoint?) {
+  @cluster.crash(site)
+  @note(:crashed(site, point))
+}
+
+fn Simulation.restart(edit self, site: Site) {
+  @statuses[Int(site)] = :running
+  @note(:restarted(site))
+}

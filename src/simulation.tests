@@ -1,0 +1,104 @@
+import ./helpers { oil }
+
+fn small_firm(seed: Int = 0) -> Simulation { Simulation.new(Cluster.new([900], [500], [0]), seed) }
+
+fn Simulation.play(edit self, commands: List<Command>) -> List<Event> {
+  var events = List<Event>()
+  for command in commands { @run(command, (_, event) => events.push(event)) }
+  events
+}
+
+fn Simulation.levels(self) -> List<Int> {
+  Site.all.map(site => Int(@cluster.node(site).ledger.levels[0]))
+}
+
+fn Simulation.totals(self) -> List<Int?> { @snapshots().map(snapshot => snapshot.total()) }
+
+test "on a perfect network, a snapshot takes three ticks" {
+  var firm = small_firm()
+  _ = firm.play([:send(oil(:mill, :farm, 120)), :snapshot(:farm), :wait(2)])
+  expect firm.totals() == [none] and firm.levels() == [780, 620, 0]
+  _ = firm.play([:wait(1)])
+  expect firm.totals() == [1400]
+}
+
+test "a crash at either point, at any site, holds a snapshot up only until the restart" {
+  site = each(Site.all)
+  point = each(CrashPoint.all)
+  var firm = small_firm()
+  events = firm.play([
+    :crash_before(site, point),
+    :send(oil(:mill, :farm, 120)),
+    :send(oil(:farm, :bottler, 40)),
+    :snapshot(:farm),
+    :wait(100),
+  ])
+  expect events.has(:crashed(site, point)) and firm.totals() == [none]
+
+  _ = firm.play([:restart(site), :wait(100)])
+  expect firm.totals() == [1400] and firm.levels() == [780, 580, 40]
+}
+
+test "work goes on while a snapshot is stuck, except at a site that's down" {
+  var firm = small_firm()
+  _ = firm.play([:crash(:bottler), :snapshot(:mill), :send(oil(:mill, :farm, 1)), :wait(1)])
+  expect firm.totals() == [none] and firm.levels() == [899, 501, 0]
+
+  expect firm.play([:snapshot(:bottler)]) fails Refusal.down(:bottler)
+  expect firm.play([:send(oil(:bottler, :farm, 0))]) fails Refusal.down(:bottler)
+  expect firm.play([:restart(:mill)]) fails Refusal.running(:mill)
+}
+
+test "a site that crashed by chance restarts by itself, unless the script then crashes it" {
+  var firm = small_firm()
+  certain = Crashes { chance: 100, downtime: Span { shortest: 5, longest: 5 } }
+  expect firm.play([:crashes(certain), :snapshot(:mill), :wait(4)]).last()
+    == :crashed(:mill, :sending)
+  expect firm.play([:wait(1)]) == [:restarted(:mill)]
+  expect not firm.play([:wait(1), :crash(:mill), :wait(50)]).has(:restarted(:mill))
+}
+
+// Each site sends 10 liters round the ring 40 times and starts snapshots, amid every kind of fault.
+fn stormy_run(edit firm: Simulation) -> List<Event> {
+  var events = firm.play([
+    :network(:loss(30)),
+    :network(:repeats(30)),
+    :network(:delay(Span { shortest: 1, longest: 12 })),
+    :crashes(Crashes { chance: 5, downtime: Span { shortest: 1, longest: 15 } }),
+  ])
+  for round in 0..40 {
+    for (from, to) in [(Site.mill, Site.farm), (:farm, :bottler), (:bottler, :mill)] {
+      events += firm.play([:send(oil(from, to, 10))]) catch _ { [] }
+      if round % 10 == 5 {
+        events += firm.play([:snapshot(from)]) catch _ { [] }
+      }
+    }
+
+    events += firm.play([:wait(3)])
+  }
+
+  events + firm.play([:wait(3000)])
+}
+
+test "in a storm, every transfer arrives and every snapshot finishes with the opening stock" {
+  var firm = small_firm(each(0..40))
+  events = stormy_run(edit firm)
+
+  var expected: List<Int> = [900, 500, 0]
+  for event in events {
+    :dispatched(transfer) = event else continue
+    expected[Int(transfer.source.site)] -= transfer.liters
+    expected[Int(transfer.target.site)] += transfer.liters
+  }
+
+  expect firm.levels() == expected
+  expect firm.totals().size > 3 and firm.totals().all(total => total == 1400)
+  expect events.any(event => event is :crashed(_, _))
+  expect events.any(event => event is :arrived(_, :early))
+}
+
+test "a seed replays its run, and another seed gives another" {
+  var first = small_firm(1), again = small_firm(1), other = small_firm(2)
+  events = stormy_run(edit first)
+  expect stormy_run(edit again) == events and stormy_run(edit other) != events
+}
