@@ -1,0 +1,184 @@
+// Reads the script that describes a run. README.md lists its lines.
+import ./network { Change, Kind, Mishap, Percent, Span, Ticks, Traffic }
+import ./simulation { Command, CrashPoint, Crashes }
+import ./stock { Liters, Site, Tank, Transfer }
+
+pub type Action = command(Command) | show
+pub data Step { line_number: Size, action: Action }
+
+pub type Script {
+  pub readonly seed: Int? = none,
+  pub readonly steps: List<Step> = [],
+  tanks: Map<Text, Tank> = Map(),
+  names: [List<Text>; 3] = [[], [], []],
+  openings: [List<Liters>; 3] = [[], [], []],
+  stock: Liters = 0,
+}
+
+pub data BadLine { number: Size, reason: Text }
+type Mistake { reason: Text }
+
+pub fn parse(text: Str) -> Script {
+  var script = Script {}
+  for index, line in text.lines() {
+    (content, _comment) = line.cut('#')
+    script.read_line(index + 1, content.words().list()) catch mistake {
+      fail BadLine { number: index + 1, reason: mistake.reason }
+    }
+  }
+
+  script
+}
+
+pub fn Script.opening(self, site: Site) -> [Liters] { @openings[Int(site)] }
+
+pub fn Script.name_of(self, tank: Tank) -> Str { @names[Int(tank.site)][tank.index] }
+
+fn Script.read_line(edit self, line_number: Size, words: [Str]) {
+  match words {
+    [] => {}
+    ["seed" | "tank", ..] if not @steps.is_empty() => fail Mistake {
+      reason: "seed and tank lines have to come before all others",
+    }
+    ["seed", seed] => {
+      if @seed is not none { fail Mistake { reason: "the seed is already set" } }
+      @seed = seed.to_int() else expected("a whole number", seed)
+    }
+    ["tank", name, liters] => @add_tank(name, parse_liters(liters))
+    ["show"] => @steps.push(Step { line_number, action: :show })
+    else => @steps.push(Step { line_number, action: :command(@parse_command(words)) })
+  }
+}
+
+fn Script.add_tank(edit self, name: Str, liters: Liters) {
+  (site_name, some(own_name)) = name.cut('.') else expected("a name such as mill.press", name)
+  site = parse_site(site_name)
+  if own_name.is_empty() or own_name.char_list().any(c => c.is_unsafe_to_print()) {
+    expected("a name such as mill.press", name)
+  }
+
+  if @tanks.has(name) {
+    fail Mistake { reason: "there's already a tank called {name}" }
+  }
+
+  // Oil is never made, so if the opening stock fits in an Int, so does every tank and total.
+  @stock = @stock.checked_add(liters)
+    else fail Mistake { reason: "the tanks hold more than {Int.max_value()} liters in all" }
+
+  @tanks[name] = Tank { site, index: @names[Int(site)].size }
+  @names[Int(site)].push(name)
+  @openings[Int(site)].push(liters)
+}
+
+fn Script.parse_command(self, words: [Str]) -> Command {
+  match words {
+    ["send", source, target, liters] => :send(@parse_transfer(source, target, liters))
+    ["snapshot", site] => :snapshot(parse_site(site))
+    ["wait", ticks] => :wait(parse_ticks(ticks))
+    ["crashes", chance, "for", downtime] =>
+      :crashes(Crashes { chance: parse_percent(chance), downtime: parse_span(downtime) })
+    ["crash", site] => :crash(parse_site(site))
+    ["crash", site, "before", point] => :crash_before(
+      parse_site(site),
+      CrashPoint.from_name(point) else expected("saving or sending", point),
+    )
+    ["restart", site] => :restart(parse_site(site))
+    else => :network(parse_change(words))
+  }
+}
+
+fn parse_change(words: [Str]) -> Change {
+  match words {
+    ["loss", chance] => :loss(parse_percent(chance))
+    ["repeats", chance] => :repeats(parse_percent(chance))
+    ["delays", span] => :delay(parse_span(span))
+    ["cut", a, b] => :cut(parse_site(a), parse_other_site(b, than: a))
+    ["mend", a, b] => :mend(parse_site(a), parse_other_site(b, than: a))
+    ["lose", kind, from, to] => parse_plan(kind, from, to, :lose)
+    ["repeat", kind, from, to] => parse_plan(kind, from, to, :repeat)
+    ["delay", kind, from, to, ticks] => parse_plan(kind, from, to, :delay(parse_ticks(ticks)))
+    else => {
+      form = form_of(words[0]) else expected("a command such as send, snapshot or wait", words[0])
+      fail Mistake { reason: "expected {form}" }
+    }
+  }
+}
+
+table form_of(keyword: Str) -> Str? {
+  "seed"     => "seed NUMBER"
+  "tank"     => "tank SITE.NAME LITERS"
+  "send"     => "send TANK TANK LITERS"
+  "snapshot" => "snapshot SITE"
+  "wait"     => "wait TICKS"
+  "show"     => "nothing after show"
+  "loss"     => "loss N%"
+  "repeats"  => "repeats N%"
+  "delays"   => "delays TICKS..TICKS"
+  "crashes"  => "crashes N% for TICKS..TICKS"
+  "lose"     => "lose KIND SITE SITE"
+  "repeat"   => "repeat KIND SITE SITE"
+  "delay"    => "delay KIND SITE SITE TICKS"
+  "cut"      => "cut SITE SITE"
+  "mend"     => "mend SITE SITE"
+  "crash"    => "crash SITE, which may end with before saving or before sending"
+  "restart"  => "restart SITE"
+  else       => none
+}
+
+fn Script.parse_transfer(self, source_name: Str, target_name: Str, liters: Str) -> Transfer {
+  source = @find_tank(source_name)
+  target = @find_tank(target_name)
+  if source.site == target.site { expected("a tank at another site", target_name) }
+  Transfer { source, target, liters: parse_liters(liters) }
+}
+
+fn Script.find_tank(self, name: Str) -> Tank {
+  @tanks.get(name) else fail Mistake { reason: "there's no tank called {name}" }
+}
+
+fn parse_plan(kind: Str, from: Str, to: Str, mishap: Mishap) -> Change {
+  traffic = Traffic {
+    kind: Kind.from_name(kind) else expected("transfer, marker, part or ack", kind),
+    from: parse_site(from),
+    to: parse_other_site(to, than: from),
+  }
+
+  :plan(traffic, mishap)
+}
+
+fn parse_site(word: Str) -> Site {
+  Site.from_name(word) else expected("mill, farm or bottler", word)
+}
+
+fn parse_other_site(word: Str, than: Str) -> Site {
+  if word == than { expected("another site", word) }
+  parse_site(word)
+}
+
+fn parse_liters(word: Str) -> Liters {
+  word.parse_digits(10) else expected("whole liters, from 0 to {Int.max_value()}", word)
+}
+
+fn parse_ticks(word: Str) -> Ticks {
+  if word.parse_digits(10) is some(number) and Ticks.of(number) is some(ticks) { return ticks }
+  expected("from 1 to 1000000 ticks", word)
+}
+
+// Reads "2..9", or "5" for "5..5".
+fn parse_span(word: Str) -> Span {
+  (low, high) = word.cut_text("..")
+  shortest = parse_ticks(low)
+  longest = parse_ticks(high else low)
+  if shortest > longest { expected("the shorter time first", word) }
+  Span { shortest, longest }
+}
+
+fn parse_percent(word: Str) -> Percent {
+  number = word.strip_suffix("%")?.parse_digits(10)
+  if number is some(whole) and Percent.of(whole) is some(percent) { return percent }
+  expected("from 0% to 100%", word)
+}
+
+fn expected(wanted: Str, found: Str) -> never {
+  fail Mistake { reason: "expected {wanted}, but found \"{found}\"" }
+}

@@ -1,0 +1,73 @@
+import ./helpers { oil }
+
+const tanks = "tank mill.press 900\ntank farm.north 0\ntank mill.spare 5\n"
+
+fn command(line: Str) -> Command {
+  [Step { line_number: 4, action: :command(only) }] = parse("{tanks}{line}").steps else {
+    panic("expected one command")
+  }
+
+  only
+}
+
+fn mistake(text: Str) -> Text {
+  _ = parse(text) catch e { return "{e.number}: {e.reason}" }
+  "no mistake"
+}
+
+test "tanks, a seed, comments and blank lines" {
+  script = parse("# stock\r\n\r\n  seed -7 # luck\r\n{tanks}tank farm.depósito 1\nshow")
+  expect script.seed == -7 and script.steps == [Step { line_number: 8, action: :show }]
+  expect script.opening(:mill) == [900, 5] and script.opening(:bottler).is_empty()
+  expect script.name_of(Tank { site: :farm, index: 1 }) == "farm.depósito"
+}
+
+test "each command" {
+  span = Span { shortest: 2, longest: 9 }
+  markers = Traffic { kind: :marker, from: :farm, to: :mill }
+  expect command("send mill.press farm.north 30") == :send(oil(:mill, :farm, 30))
+  expect command("snapshot bottler") == :snapshot(:bottler)
+  expect command("wait 1000000") == :wait(1_000_000)
+  expect command("loss 100%") == :network(:loss(100))
+  expect command("repeats 0%") == :network(:repeats(0))
+  expect command("delays 2..9") == :network(:delay(span))
+  expect command("delays 3") == :network(:delay(Span { shortest: 3, longest: 3 }))
+  expect command("cut mill farm") == :network(:cut(:mill, :farm))
+  expect command("mend mill farm") == :network(:mend(:mill, :farm))
+  expect command("lose marker farm mill") == :network(:plan(markers, :lose))
+  expect command("repeat marker farm mill") == :network(:plan(markers, :repeat))
+  expect command("delay marker farm mill 6") == :network(:plan(markers, :delay(6)))
+  expect command("crashes 5% for 2..9") == :crashes(Crashes { chance: 5, downtime: span })
+  expect command("crash mill") == :crash(:mill)
+  expect command("crash mill before saving") == :crash_before(:mill, :saving)
+  expect command("restart mill") == :restart(:mill)
+}
+
+test "a mistake is reported with its line" {
+  for (line, reason) in [
+    ("sned", `expected a command such as send, snapshot or wait, but found "sned"`),
+    ("send mill.press 3", "expected send TANK TANK LITERS"),
+    ("send mill.press farm.south 3", "there's no tank called farm.south"),
+    ("send mill.press mill.spare 3", `expected a tank at another site, but found "mill.spare"`),
+    ("tank mill.a -1", `expected whole liters, from 0 to 9223372036854775807, but found "-1"`),
+    (
+      "tank mill.a 9223372036854775000",
+      "the tanks hold more than 9223372036854775807 liters in all",
+    ),
+    ("tank mill.press 1", "there's already a tank called mill.press"),
+    ("tank mill. 1", `expected a name such as mill.press, but found "mill."`),
+    ("tank shop.a 1", `expected mill, farm or bottler, but found "shop"`),
+    ("wait 0", `expected from 1 to 1000000 ticks, but found "0"`),
+    ("loss 101%", `expected from 0% to 100%, but found "101%"`),
+    ("loss 5", `expected from 0% to 100%, but found "5"`),
+    ("delays 9..2", `expected the shorter time first, but found "9..2"`),
+    ("cut mill mill", `expected another site, but found "mill"`),
+    ("lose oil mill farm", `expected transfer, marker, part or ack, but found "oil"`),
+    ("crash mill before lunch", `expected saving or sending, but found "lunch"`),
+  ] {
+    expect mistake("{tanks}{line}") == "4: {reason}"
+  }
+
+  expect mistake("wait 1\ntank mill.a 1") == "2: seed and tank lines have to come before all others"
+  expect mistake("seed 1\nseed 2") == "2: the seed is already set"
+}
