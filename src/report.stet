@@ -1,0 +1,49 @@
+// What the bookkeeper reads.
+import unicode
+import ./script { Script }
+import ./simulation { Refusal }
+import ./snapshot { Snapshot, SnapshotId }
+import ./stock { Site, Tank, Transfer }
+
+pub fn snapshot_name(id: SnapshotId) -> Text { "{id.starter.name}-{id.number}" }
+
+pub fn liters_text(liters: Int) -> Text { "{liters.with_commas()} L" }
+
+pub fn route_text(script: Script, transfer: Transfer) -> Text {
+  "{script.name_of(transfer.source)} -> {script.name_of(transfer.target)}"
+}
+
+// A heading, and a row for each tank and transfer in the parts that have come.
+pub fn snapshot_text(script: Script, snapshot: Snapshot) -> Text {
+  var rows = List<List<Text>>(), in_transit = List<Transfer>()
+  for site in Site.all {
+    part = snapshot.part(site) else continue
+    for index, level in part.levels {
+      rows.push(["  {script.name_of(Tank { site, index })}", liters_text(level)])
+    }
+
+    for cut in part.cuts { in_transit.extend(cut.in_transit()) }
+  }
+
+  for transfer in in_transit {
+    rows.push(["  in transit {route_text(script, transfer)}", liters_text(transfer.liters)])
+  }
+
+  var status = "complete"
+  if snapshot.total() is some(total) {
+    rows.push(["  total", liters_text(total)])
+  } else {
+    status = "INCOMPLETE, no part from {snapshot.missing().map(site => site.name).join(", ")}"
+  }
+
+  "snapshot {snapshot_name(snapshot.id)}: {status}\n" + unicode.format_table(rows, [:left, :right])
+}
+
+pub fn refusal_text(script: Script, refusal: Refusal) -> Text {
+  match refusal {
+    :down(site) => "the {site.name} is down"
+    :running(site) => "the {site.name} is already running"
+    :not_enough_oil(transfer, available) =>
+      "{script.name_of(transfer.source)} holds only {liters_text(available)}"
+  }
+}
