@@ -1,4 +1,4 @@
-// oilsnap [SCRIPT] [--seed N]
+// oilsnap [SCRIPT] [--seed N] [--trace]
 //
 // Plays a script of transfers, snapshots and faults, and prints the snapshots.
 import cli
@@ -7,12 +7,14 @@ import system
 import ./cluster { Cluster }
 import ./report
 import ./script { Script }
-import ./simulation { Simulation }
+import ./simulation { Event, Simulation }
+import ./timeline
 
 // Simulates a mill, a tank farm and a bottler that count their oil without stopping work.
 data Options {
   script: cli.File?,  // the run to play; standard input if it's left out
   seed: Int?,         // use this seed in place of the script's
+  trace: Bool,        // print every packet, save and crash
 }
 
 Options is cli.Cli { script as "SCRIPT" }
@@ -24,19 +26,25 @@ fn read_script(file: cli.File?) -> Script {
 
 type NotText {}
 
-fn play(plan: Script, seed: Int) {
+fn play(plan: Script, seed: Int, is_tracing: Bool) {
   cluster = Cluster.new(plan.opening(:mill), plan.opening(:farm), plan.opening(:bottler))
   var firm = Simulation.new(cluster, seed)
   for step in plan.steps {
     match step.action {
       :show => print_snapshots(plan, firm, "At tick {firm.now}")
-      :command(command) => firm.run(command, (_, _) => {}) catch refusal {
+      :command(command) => firm.run(command, (tick, event) => {
+        if is_tracing { print_event(plan, tick, event) }
+      }) catch refusal {
         Console.print("line {step.line_number} is refused: {report.refusal_text(plan, refusal)}")
       }
     }
   }
 
   print_snapshots(plan, firm, "At the end, tick {firm.now}")
+}
+
+fn print_event(plan: Script, tick: Int, event: Event) {
+  Console.print("[{tick}] {timeline.event_text(plan, event)}")
 }
 
 fn print_snapshots(plan: Script, firm: Simulation, when: Str) {
@@ -62,6 +70,6 @@ fn main() -> u8 {
     return io.report(2, "oilsnap: {system.unquoted_line(message)}")
   }
 
-  play(plan, options.seed else plan.seed else 0)
+  play(plan, options.seed else plan.seed else 0, options.trace)
   0
 }

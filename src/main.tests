@@ -108,3 +108,52 @@ test "a damaged script is played or refused, and never crashes the tool" (
     expect run_command("", input: input).exit_code == if is_valid { 0 } else { 2 }
   })
 }
+
+test "a trace shows each packet, save and crash" with scenarios {
+  input = """
+    tank mill.a 9
+    tank farm.b 0
+    lose transfer mill farm
+    repeat transfer mill farm
+    send mill.a farm.b 4
+    wait 1
+    crash mill
+    restart mill
+    crash farm before saving
+    wait 11
+    restart farm
+    wait 12
+    """
+  with_tool(() => {
+    expect run_command("--trace", input: input).stdout.trim_end() == """
+      [0] mill draws 4 L (mill.a -> farm.b)
+      [0] mill sends #1 4 L (mill.a -> farm.b) to farm: lost
+      [1] mill crashes
+      [1] mill restarts with what it saved
+      [1] mill sends #1 4 L (mill.a -> farm.b) to farm: repeated, takes 1 and 1
+      [2] farm gets #1 4 L (mill.a -> farm.b) from mill
+      [2] farm gets #1 4 L (mill.a -> farm.b) from mill: nothing new
+      [2] farm crashes before saving
+      [11] mill sends #1 4 L (mill.a -> farm.b) to farm: takes 1
+      [12] farm is down, and misses #1 4 L (mill.a -> farm.b) from mill
+      [12] farm restarts with what it saved
+      [21] mill sends #1 4 L (mill.a -> farm.b) to farm: takes 1
+      [22] farm gets #1 4 L (mill.a -> farm.b) from mill
+      [22] farm saves 4 L (mill.a -> farm.b) from mill
+      [22] farm sends ack 1 to mill: takes 1
+      [23] mill gets ack 1 from farm
+      == At the end, tick 24: 0 of 0 snapshots complete
+      """
+  })
+}
+
+test "a trace shows what overtook what, and tracing doesn't change the run" with scenarios {
+  with_tool(() => {
+    lines = run_command("--trace", input: late_marker).stdout
+    expect lines.contains("[1] mill records its tanks for farm-1\n")
+    expect lines.contains("[2] farm gets #2 marker farm-1 from mill: early, held\n")
+    expect lines.contains("[2] farm gets #2 15 L (bottler.line -> farm.north) from bottler: early")
+    expect run_command("--trace", input: storm).stdout
+      .ends_with(run_command("", input: storm).stdout)
+  })
+}
