@@ -12,8 +12,12 @@ pub type Link {
   pub readonly sent: List<Message> = [],
   pub readonly acknowledged: Size = 0,  // how many of those the neighbor has said that it saved
   pub readonly received: List<Message> = [],
-  pub readonly parts: Map<SnapshotId, Part> = Map(),  // an index of the parts in `received`
+
+  // The transfers and parts in `received`, so that finding them takes no search.
+  pub readonly transfers: List<Transfer> = [],
+  pub readonly parts: Map<SnapshotId, Part> = Map(),
 }
+  claim @transfers == transfers_in(@received)
   claim every id, part in @parts { @received.has(:part(id, part)) }
 
 pub fn Link.new() -> Link { Link {} }
@@ -28,7 +32,12 @@ pub fn Link.acknowledge(edit self, count: Size) {
 }
 
 pub fn Link.log_received(edit self, take message: Message) {
-  if message is :part(id, part) { @parts[id] = part }
+  match message {
+    :transfer(transfer) => @transfers.push(transfer)
+    :part(id, part) => @parts[id] = part
+    :marker(_) => {}
+  }
+
   @received.push(message)
 }
 
@@ -57,6 +66,7 @@ pub spec fn Link.bears_out(self, id: SnapshotId, cut: Cut) -> Bool {
   cut.sent < @sent.size
     and @sent[cut.sent] == :marker(id)
     and cut.received <= @received.size
+    and cut.transfers == transfers_in(@received[..cut.received]).size
     and if cut.closing is some(closing) {
       cut.received <= closing.marker < @received.size
         and @received[closing.marker] == :marker(id)
@@ -68,21 +78,22 @@ pub spec fn Link.bears_out(self, id: SnapshotId, cut: Cut) -> Bool {
 
 // Logs this site's marker, and returns the place where it cuts the link.
 pub fn Link.mark(edit self, id: SnapshotId) -> Cut {
-  cut = Cut { sent: @sent.size, received: @received.size }
+  cut = Cut { sent: @sent.size, received: @received.size, transfers: @transfers.size }
   @sent.push(:marker(id))
   cut
 }
 
 // Closes a cut, when the neighbor's marker is the next message to be received.
 pub fn Link.closing(self, cut: Cut) -> Closing {
-  require cut.received <= @received.size
+  proved require cut.received <= @received.size
+  proved require cut.transfers == transfers_in(@received[..cut.received]).size
   claim result.marker == @received.size
   claim result.in_transit == transfers_in(@received[cut.received..])
 
-  var in_transit = List<Transfer>()
-  for message in @received[cut.received..] {
-    if message is :transfer(transfer) { in_transit.push(transfer) }
-  }
+  proof transfers_join(@received[..cut.received], @received[cut.received..])
+  Closing { marker: @received.size, in_transit: @transfers[cut.transfers..] }
+}
 
-  Closing { marker: @received.size, in_transit }
+proof fn transfers_join(earlier: [Message], later: [Message]) {
+  claim transfers_in(earlier + later) == transfers_in(earlier) + transfers_in(later)
 }

@@ -51,7 +51,7 @@ fn print_snapshots(plan: Script, firm: Simulation, when: Str) {
   snapshots = firm.snapshots()
   complete = snapshots.count(snapshot => snapshot.total() is not none)
   Console.print(
-    "== {when}: {complete} of {snapshots.size.with_noun("snapshot", "snapshots")} complete"
+    "== {when}: {complete.with_commas()} of {snapshots.size.with_noun("snapshot", "snapshots")} complete"
   )
   for snapshot in snapshots {
     Console.print(report.snapshot_text(plan, snapshot).trim_end())

@@ -8,6 +8,7 @@ pub data SnapshotId { starter: Site, number: Size }
 pub data Cut {
   sent: Size,                // how many it had sent, which is also the number of its own marker
   received: Size,            // how many it had received
+  transfers: Size,           // how many of those were transfers
   closing: Closing? = none,  // none until the neighbor's marker has come
 }
 

@@ -1,0 +1,48 @@
+#!/bin/sh
+# Plays large runs through the built program, $PROGRAM, and adds up each snapshot's rows again.
+set -eu
+
+# Prints a script: 15 tanks, the first lines, transfers with a snapshot now and then, the last lines.
+make_script() {
+  awk -v transfers="$1" -v interval="$2" -v first="$3" -v last="$4" 'BEGIN {
+    split("mill farm bottler", site)
+    for (s = 1; s <= 3; s++) for (t = 0; t < 5; t++) print "tank " site[s] ".t" t, 1000000
+    print first
+    for (i = 0; i < transfers; i++) {
+      from = i % 3
+      to = (from + 1 + int(i / 7) % 2) % 3
+      print "send " site[from + 1] ".t" i % 5, site[to + 1] ".t" int(i / 11) % 5, 1 + i % 50
+      if (i % interval == 0) print "snapshot " site[from + 1]
+      print "wait 1"
+    }
+    print last
+    print "wait 1000000"
+  }'
+}
+
+# Plays standard input, and expects each snapshot that wasn't refused to hold the opening stock.
+expect_counted() {
+  "$PROGRAM" > out
+  awk -v least="$1" '
+    function liters() { n = $(NF - 1); gsub(",", "", n); return n + 0 }
+    /INCOMPLETE/ { print; failed = 1 }
+    /^snapshot/ { sum = 0 }
+    /^  total/ { totals++; if (sum != 15000000 || liters() != sum) { print NR, sum; failed = 1 } }
+    /^  / { sum += liters() }
+    END { exit failed || totals < least }
+  ' out
+}
+
+echo "a million transfers, with every kind of fault"
+make_script 1000000 100 'loss 20%\nrepeats 10%\ndelays 1..5\ncrashes 1% for 1..10' '' |
+  expect_counted 9000
+
+echo "a long outage, with a backlog behind it"
+make_script 200000 20000 'cut mill farm' 'wait 1000000\nmend mill farm' | expect_counted 10
+
+echo "100,000 snapshots that all overlap"
+awk 'BEGIN {
+  print "tank mill.press 15000000"
+  for (i = 0; i < 50000; i++) print "snapshot mill\nsnapshot farm"
+  print "wait 100000"
+}' | expect_counted 100000
