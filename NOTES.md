@@ -17,3 +17,24 @@
 6. Once the sites are running and messages get through, every transfer arrives and every snapshot
    finishes.
 7. The same script and seed always give the same run.
+
+## Other rules that a user would notice
+- A command that can't be carried out prints a line saying that it's refused, and the run goes on:
+  a transfer from a tank that holds too little, a `send`, `snapshot` or `crash … before` at a site
+  that's down, or a `restart` of one that's running. A transfer to a site that's down waits for it.
+- A script with a mistake in any line plays nothing. The opening stock has to fit in 63 bits.
+- Tanks have no capacity, a site may have none, and a transfer of 0 liters is allowed.
+- An incomplete snapshot names the missing sites, and lists the parts that have come with no sum.
+  A site's part isn't finished until it has both markers, so even the starter's can be missing.
+- A snapshot is never abandoned. It's read from its starter's ledger, even while that site is down.
+- A lost message holds up later ones on its link, transfers included, until it's resent. That
+  happens after twice the longest of the `delays` and 8 ticks more, or at once after a restart. So
+  a message that `delay` holds back for longer is overtaken by its own resent copy.
+- At most 64 messages on a link await acknowledgment. The rest wait at the sender.
+- `send` and `snapshot` are saved at once, and their packets leave as the next `wait` begins. The
+  run ends where the script does, with no extra time to finish.
+- A `cut` spares packets that are already on their way. A planned `lose`, `repeat` or `delay` waits
+  for a packet that isn't cut off, and that may be a resent one.
+- `crash` of a site that's down by chance cancels its restart. A site that awaits a
+  `crash … before` doesn't crash by chance meanwhile.
+- A site keeps every message that it has sent or received, so memory grows with the run.
