@@ -19,12 +19,12 @@ data Options {
 
 Options is cli.Cli { script as "SCRIPT" }
 
+type NotText {}
+
 fn read_script(file: cli.File?) -> Script {
   bytes = io.reader_or_stdin(file?.path()).read_all()
   script.parse(bytes.utf8() else fail NotText {})
 }
-
-type NotText {}
 
 fn play(plan: Script, seed: Int, is_tracing: Bool) {
   cluster = Cluster.new(plan.opening(:mill), plan.opening(:farm), plan.opening(:bottler))
@@ -50,9 +50,8 @@ fn print_event(plan: Script, tick: Int, event: Event) {
 fn print_snapshots(plan: Script, firm: Simulation, when: Str) {
   snapshots = firm.snapshots()
   complete = snapshots.count(snapshot => snapshot.total() is not none)
-  Console.print(
-    "== {when}: {complete.with_commas()} of {snapshots.size.with_noun("snapshot", "snapshots")} complete"
-  )
+  started = snapshots.size.with_noun("snapshot", "snapshots")
+  Console.print("== {when}: {complete.with_commas()} of {started} complete")
   for snapshot in snapshots {
     Console.print(report.snapshot_text(plan, snapshot).trim_end())
   }
