@@ -121,7 +121,10 @@ fn Audit.check(self, id: SnapshotId) {
 // Lets everything through for a while, and expects all the work to finish.
 fn Audit.finish(edit self) {
   for id in @started { @check(id) }
-  for _ in 0..16 {
+
+  // A link carries a window of 64 messages every two rounds, and a snapshot puts up to two on it.
+  backlog = @shipments.size + 2 * @started.size
+  for _ in 0..16 + backlog / 32 {
     for site in Site.all {
       for slot in 0..2 {
         @apply(:transmit(site, slot))
@@ -145,6 +148,12 @@ fn Audit.finish(edit self) {
 test "snapshots agree with the auditor, and finish" (steps: List<Step>) {
   var audit = Audit.new()
   for step in steps { audit.apply(step) }
+  audit.finish()
+}
+
+test "so do more snapshots at once than fit in a link's window" {
+  var audit = Audit.new()
+  for _ in 0..225 { audit.apply(:start(:farm)) }
   audit.finish()
 }
 
