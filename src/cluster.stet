@@ -8,7 +8,7 @@ import ./ledger { Ledger }
 import ./link { Link, oil_in, transfers_in }
 import ./node { Arrival, Node, Payload, Session, is_saved_in }
 import ./snapshot { Part, Snapshot, SnapshotId }
-import ./stock { Liters, Site, Slot, Transfer, neighbor }
+import ./stock { Liters, Site, Slot, Tank, Transfer, neighbor }
 
 pub data Packet { from: Site, to: Site, payload: Payload } where from != to
 pub type PacketId = distinct Size
@@ -26,6 +26,13 @@ pub type Cluster {
   }
   claim every _, packet in @in_flight { is_genuine(@nodes, packet) }
   claim every method { @opening_stock() == (old self).opening_stock() }
+
+  // Only `send` ships oil. No snapshot, packet or crash adds a transfer, or takes one back.
+  claim every method except [send] {
+    every site: Site {
+      @nodes[Int(site)].ledger.has_shipped_as((old @nodes)[Int(site)].ledger)
+    }
+  }
 
 spec fn link_of(nodes: [Node; 3], site: Site, peer: Site) -> Link {
   nodes[Int(site)].ledger.links[slot_for(site, peer)]
@@ -72,11 +79,33 @@ pub spec fn Cluster.opening_stock(self) -> Int {
   @nodes[0].ledger.opening.sum() + @nodes[1].ledger.opening.sum() + @nodes[2].ledger.opening.sum()
 }
 
+// A tank that doesn't exist holds nothing.
+pub spec fn Cluster.level_of(self, tank: Tank) -> Int {
+  @nodes[Int(tank.site)].ledger.levels.get(tank.index) else 0
+}
+
 pub fn Cluster.node(self, site: Site) -> read Node { @nodes[Int(site)] }
 
 pub fn Cluster.packet(self, id: PacketId) -> read Packet { @in_flight[id] }
 
 pub fn Cluster.send(edit self, transfer: Transfer) {
+  // Only a lack of oil stops a transfer, whatever snapshots are under way.
+  claim fails == (transfer.liters > (old self).level_of(transfer.source))
+  claim if fails { identical(self, old self) }
+
+  // It's put on the link between the sites that it names, and on no other.
+  claim if succeeds {
+    every from: Site {
+      every to: Site {
+        is_its_link = from == transfer.source.site and to == transfer.target.site
+        from == to
+          or link_of(@nodes, from, to).sent
+            == link_of(old @nodes, from, to).sent
+              + if is_its_link { [:transfer(transfer)] } else { [] }
+      }
+    }
+  }
+
   @nodes[Int(transfer.source.site)].send(transfer)
 }
 

@@ -4,9 +4,9 @@
 // Snapshots follow Chandy and Lamport's algorithm. A site records its tanks when it starts a
 // snapshot or first gets its marker, and then sends a marker to each neighbor. Any transfer that it
 // gets from a neighbor between then and that neighbor's marker was in transit.
-import ./link { Link, Message }
+import ./link { Link, Message, transfers_in }
 import ./snapshot { Part, Snapshot, SnapshotId }
-import ./stock { Liters, Site, Slot, Transfer }
+import ./stock { Liters, Site, Slot, Transfer, neighbor }
 
 pub type Ledger {
   pub readonly site: Site,
@@ -25,6 +25,28 @@ pub type Ledger {
   claim every slot: Slot {
     every number, message in @links[slot].sent { is_backed(@recordings, slot, number, message) }
   }
+
+  // A link carries no oil but this site's, for that neighbor.
+  claim every slot: Slot {
+    every message in @links[slot].sent { is_on_route(message, @site, neighbor(@site, slot)) }
+  }
+
+  // No oil leaves unless it's ordered, and no order is taken back.
+  claim every method except [send] { @has_shipped_as(old self) }
+
+pub spec fn is_on_route(message: Message, from: Site, to: Site) -> Bool {
+  if message is :transfer(transfer) {
+    transfer.source.site == from and transfer.target.site == to
+  } else {
+    true
+  }
+}
+
+pub spec fn Ledger.has_shipped_as(self, before: Ledger) -> Bool {
+  every slot: Slot {
+    transfers_in(@links[slot].sent) == transfers_in(before.links[slot].sent)
+  }
+}
 
 pub spec fn is_true_part(opening: [Liters], links: [Link; 2], id: SnapshotId, part: Part) -> Bool {
   links[0].bears_out(id, part.cuts[0])
@@ -74,6 +96,15 @@ pub fn Ledger.send(edit self, transfer: Transfer) {
   claim if fails { identical(self, old self) }
   claim if succeeds {
     @levels == adjusted(old @levels, transfer.source.index, -transfer.liters)
+  }
+
+  // The transfer is logged once and as it was given, on the link to the site that it names.
+  claim if succeeds {
+    every slot: Slot {
+      is_its_link = neighbor(@site, slot) == transfer.target.site
+      @links[slot].sent
+        == (old @links)[slot].sent + if is_its_link { [:transfer(transfer)] } else { [] }
+    }
   }
 
   available = @levels[transfer.source.index]

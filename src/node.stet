@@ -110,7 +110,7 @@ pub fn Node.save_next(edit self, slot: Slot) {
     == before.ledger.links[slot].received
       + if before.next_to_save(slot) is some(next) { [next] } else { [] }
   claim @ledger.links[1 - slot].received == before.ledger.links[1 - slot].received
-  claim @ledger.follows(before.ledger)
+  claim @ledger.follows(before.ledger) and @ledger.has_shipped_as(before.ledger)
   claim every side: Slot {
     every number, held in @sessions[side].held { before.sessions[side].held.get(number) == held }
   }

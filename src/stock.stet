@@ -14,6 +14,13 @@ pub table neighbor(site: Site, slot: Slot) -> Site {
   :bottler | _ => :farm
 }
 
+// The other claims read `neighbor`, so this one says that its table is right.
+pub proof fn the_other_two_are_neighbors(site: Site) {
+  claim every peer: Site {
+    (neighbor(site, 0) == peer or neighbor(site, 1) == peer) == (peer != site)
+  }
+}
+
 pub fn Site.slot_of(self, peer: Site) -> Slot {
   require peer != self
   claim neighbor(self, result) == peer
