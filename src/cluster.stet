@@ -65,6 +65,9 @@ spec fn is_genuine(nodes: [Node; 3], packet: Packet) -> Bool {
 
 pub fn Cluster.new(mill: [Liters], farm: [Liters], bottler: [Liters]) -> Cluster {
   claim result.opening_stock() == mill.sum() + farm.sum() + bottler.sum()
+  claim result.node(:mill).ledger.levels == mill
+    and result.node(:farm).ledger.levels == farm
+    and result.node(:bottler).ledger.levels == bottler
 
   Cluster {
     nodes: [
@@ -113,7 +116,16 @@ pub fn Cluster.start_snapshot(edit self, site: Site) -> SnapshotId {
   @nodes[Int(site)].start_snapshot()
 }
 
-pub fn Cluster.save_next(edit self, site: Site, slot: Slot) { @nodes[Int(site)].save_next(slot) }
+pub fn Cluster.save_next(edit self, site: Site, slot: Slot) {
+  spec peer = neighbor(site, slot)
+  prove is_in_step(@nodes, peer, site)
+  @nodes[Int(site)].save_next(slot)
+  prove is_in_step(@nodes, peer, site)
+  prove is_in_step(@nodes, neighbor(site, 1 - slot), site)
+  prove every to: Site {
+    if to != site { is_in_step(@nodes, site, to) }
+  }
+}
 
 pub fn Cluster.crash(edit self, site: Site) { @nodes[Int(site)].lose_memory() }
 

@@ -6,7 +6,7 @@
 // gets from a neighbor between then and that neighbor's marker was in transit.
 import ./link { Link, Message, transfers_in }
 import ./snapshot { Part, Snapshot, SnapshotId }
-import ./stock { Liters, Site, Slot, Transfer, neighbor }
+import ./stock { Liters, Site, Slot, Tank, Transfer, neighbor }
 
 pub type Ledger {
   pub readonly site: Site,
@@ -22,6 +22,13 @@ pub type Ledger {
   // So did they at each recording, and its cuts agree with the logs.
   claim every id, part in @recordings { is_true_part(@opening, @links, id, part) }
 
+  // The same goes for each tank, counting just the transfers that name it.
+  claim @levels.size == @opening.size and every index in 0..@levels.size {
+    tank = Tank { site: @site, index }
+    @levels[index] == @opening[index] + @links[0].tank_gain(tank) + @links[1].tank_gain(tank)
+  }
+  claim every _, part in @recordings { has_true_levels(@site, @opening, @links, part) }
+
   claim every slot: Slot {
     every number, message in @links[slot].sent { is_backed(@recordings, slot, number, message) }
   }
@@ -33,6 +40,12 @@ pub type Ledger {
 
   // No oil leaves unless it's ordered, and no order is taken back.
   claim every method except [send] { @has_shipped_as(old self) }
+
+  // A recording is of the tanks as they stood just then, and it's never dropped or revised.
+  claim every method { @keeps_recordings_of(old self) }
+  claim every method {
+    every id, part in @recordings { (old @recordings).has(id) or part.levels == old @levels }
+  }
 
 pub spec fn is_on_route(message: Message, from: Site, to: Site) -> Bool {
   if message is :transfer(transfer) {
@@ -48,11 +61,33 @@ pub spec fn Ledger.has_shipped_as(self, before: Ledger) -> Bool {
   }
 }
 
+// Whether all that has happened to the earlier recordings is that some of their cuts have closed.
+pub spec fn Ledger.keeps_recordings_of(self, before: Ledger) -> Bool {
+  every id, earlier in before.recordings {
+    @recordings.get(id) is some(part) and part.levels == earlier.levels and every slot: Slot {
+      cut = earlier.cuts[slot]
+      part.cuts[slot].sent == cut.sent
+        and part.cuts[slot].received == cut.received
+        and (cut.closing is none or part.cuts[slot].closing == cut.closing)
+    }
+  }
+}
+
 pub spec fn is_true_part(opening: [Liters], links: [Link; 2], id: SnapshotId, part: Part) -> Bool {
   links[0].bears_out(id, part.cuts[0])
     and links[1].bears_out(id, part.cuts[1])
     and part.levels.sum()
       == opening.sum() + links[0].gain_at(part.cuts[0]) + links[1].gain_at(part.cuts[1])
+}
+
+pub spec fn has_true_levels(site: Site, opening: [Liters], links: [Link; 2], part: Part) -> Bool {
+  part.levels.size == opening.size and every index in 0..opening.size {
+    tank = Tank { site, index }
+    part.levels[index]
+      == opening[index]
+        + links[0].tank_gain_at(tank, part.cuts[0])
+        + links[1].tank_gain_at(tank, part.cuts[1])
+  }
 }
 
 // A site sends a marker only as it records, and sends no part but its own finished one.
@@ -125,6 +160,7 @@ pub fn Ledger.acknowledge(edit self, slot: Slot, count: Size) { @links[slot].ack
 
 // Acts on the next message from a neighbor. The caller passes each one once, and in order.
 pub fn Ledger.receive(edit self, slot: Slot, message: Message) {
+  proved require is_on_route(message, neighbor(@site, slot), @site)
   claim match message {
     :transfer(transfer) => @levels == adjusted(old @levels, transfer.target.index, transfer.liters)
     :marker(_) | :part(_, _) => @levels == old @levels

@@ -4,7 +4,7 @@
 // that order, so its log is always the start of the sender's. Markers are numbered along with
 // transfers, so their numbers say which side of a marker a transfer is on, whichever arrives first.
 import ./snapshot { Closing, Cut, Part, SnapshotId }
-import ./stock { Transfer }
+import ./stock { Tank, Transfer }
 
 pub type Message = transfer(Transfer) | marker(SnapshotId) | part(SnapshotId, Part)
 
@@ -59,6 +59,33 @@ pub spec fn Link.gain(self) -> Int { oil_in(@received) - oil_in(@sent) }
 // The same, at the time of a recording.
 pub spec fn Link.gain_at(self, cut: Cut) -> Int {
   oil_in(@received.first_items(cut.received)) - oil_in(@sent.first_items(cut.sent))
+}
+
+// The oil in these messages that names this tank as its target.
+pub spec fn oil_to(tank: Tank, messages: [Message]) -> Int {
+  messages.sum(message => if message is :transfer(transfer) and transfer.target == tank {
+    transfer.liters
+  } else {
+    0
+  })
+}
+
+// The oil that names it as its source.
+pub spec fn oil_from(tank: Tank, messages: [Message]) -> Int {
+  messages.sum(message => if message is :transfer(transfer) and transfer.source == tank {
+    transfer.liters
+  } else {
+    0
+  })
+}
+
+// One tank's share of `gain`.
+pub spec fn Link.tank_gain(self, tank: Tank) -> Int {
+  oil_to(tank, @received) - oil_from(tank, @sent)
+}
+
+pub spec fn Link.tank_gain_at(self, tank: Tank, cut: Cut) -> Int {
+  oil_to(tank, @received.first_items(cut.received)) - oil_from(tank, @sent.first_items(cut.sent))
 }
 
 // Whether a cut says truly where this snapshot's markers are in the logs, and what was in transit.

@@ -3,10 +3,10 @@
 //
 // A node sends only what's in its ledger, and acknowledges only what it has saved there. So a crash
 // can take the memory at any moment, and it costs no more than some resending.
-import ./ledger { Ledger }
+import ./ledger { Ledger, is_on_route }
 import ./link { Link, Message }
 import ./snapshot { SnapshotId }
-import ./stock { Slot, Transfer }
+import ./stock { Slot, Transfer, neighbor }
 
 // How many messages may await acknowledgment on a link. It keeps a long outage from ending in a
 // flood, and limits how many messages the receiver has to hold.
@@ -103,6 +103,10 @@ pub fn Node.next_to_save(self, slot: Slot) -> read Message? {
 
 // Acts on that message and saves the outcome. Does nothing if it hasn't come.
 pub fn Node.save_next(edit self, slot: Slot) {
+  proved require if @next_to_save(slot) is some(next) {
+    is_on_route(next, neighbor(@ledger.site, slot), @ledger.site)
+  }
+
   spec before = old self
 
   // The link gains just that message, and nothing that was sent is taken back.
