@@ -2,7 +2,7 @@
 //
 // This module has no clock and no luck. Its caller may deliver, lose or repeat any packet and crash
 // any node, in any order, so the claims here hold for every run that a network could produce.
-part proofs/counting
+part proofs/counting, proofs/finishing
 
 import ./ledger { Ledger }
 import ./link { Link, oil_in, transfers_in }
@@ -26,6 +26,13 @@ pub type Cluster {
   }
   claim every _, packet in @in_flight { is_genuine(@nodes, packet) }
   claim every method { @opening_stock() == (old self).opening_stock() }
+
+  // Nothing makes a site forget or revise what it has recorded.
+  claim every method {
+    every site: Site {
+      @nodes[Int(site)].ledger.keeps_recordings_of((old @nodes)[Int(site)].ledger)
+    }
+  }
 
   // Only `send` ships oil. No snapshot, packet or crash adds a transfer, or takes one back.
   claim every method except [send] {
@@ -113,6 +120,8 @@ pub fn Cluster.send(edit self, transfer: Transfer) {
 }
 
 pub fn Cluster.start_snapshot(edit self, site: Site) -> SnapshotId {
+  claim result.starter == site and @has_recorded(site, result)
+
   @nodes[Int(site)].start_snapshot()
 }
 
@@ -200,9 +209,16 @@ pub fn Cluster.snapshot(self, id: SnapshotId) -> Snapshot {
   // A total is the opening stock, to the liter.
   claim if result.total() is some(liters) { liters == @opening_stock() }
 
+  // Once every message has been saved by its receiver, a snapshot that was started has a total.
+  claim if @has_recorded(id.starter, id) and @has_caught_up() { result.total() is not none }
+
   snapshot = @nodes[Int(id.starter)].ledger.snapshot(id)
   prove every site: Site {
     if snapshot.part(site) is some(part) { @has_finished(site, id, part) }
+  } by {
+    if snapshot.part(site) is some(part) and site != id.starter {
+      saved_part_is_genuine(self, id, site, part)
+    }
   }
 
   prove every from: Site {
@@ -230,7 +246,27 @@ pub fn Cluster.snapshot(self, id: SnapshotId) -> Snapshot {
     }
   }
 
+  prove if @has_recorded(id.starter, id) and @has_caught_up() {
+    snapshot.mill is not none and snapshot.farm is not none and snapshot.bottler is not none
+  } by {
+    every_part_has_come(self, id)
+  }
+
   snapshot
+}
+
+pub spec fn Cluster.has_recorded(self, site: Site, id: SnapshotId) -> Bool {
+  @nodes[Int(site)].ledger.recordings.has(id)
+}
+
+pub spec fn Cluster.has_caught_up(self) -> Bool {
+  every from: Site {
+    every to: Site {
+      if from != to {
+        link_of(@nodes, to, from).received.size == link_of(@nodes, from, to).sent.size
+      }
+    }
+  }
 }
 
 spec fn Cluster.has_finished(self, site: Site, id: SnapshotId, part: Part) -> Bool {

@@ -4,8 +4,10 @@
 // Snapshots follow Chandy and Lamport's algorithm. A site records its tanks when it starts a
 // snapshot or first gets its marker, and then sends a marker to each neighbor. Any transfer that it
 // gets from a neighbor between then and that neighbor's marker was in transit.
+part proofs/recordings
+
 import ./link { Link, Message, transfers_in }
-import ./snapshot { Part, Snapshot, SnapshotId }
+import ./snapshot { Cut, Part, Snapshot, SnapshotId }
 import ./stock { Liters, Site, Slot, Tank, Transfer, neighbor }
 
 pub type Ledger {
@@ -31,6 +33,22 @@ pub type Ledger {
 
   claim every slot: Slot {
     every number, message in @links[slot].sent { is_backed(@recordings, slot, number, message) }
+  }
+
+  // A neighbor's marker is always acted on, and a finished part is always sent to its starter.
+  claim every slot: Slot {
+    every message in @links[slot].received {
+      if message is :marker(id) {
+        @recordings.get(id) is some(own) and own.cuts[slot].closing is not none
+      }
+    }
+  }
+  claim every id, part in @recordings {
+    every slot: Slot {
+      if part.is_finished() and neighbor(@site, slot) == id.starter {
+        @links[slot].sent.has(:part(id, part))
+      }
+    }
   }
 
   // A link carries no oil but this site's, for that neighbor.
@@ -150,6 +168,9 @@ pub fn Ledger.send(edit self, transfer: Transfer) {
 }
 
 pub fn Ledger.start_snapshot(edit self) -> SnapshotId {
+  claim result == SnapshotId { starter: @site, number: old @started + 1 }
+  claim @recordings.has(result) and not (old @recordings).has(result)
+
   @started += 1
   id = SnapshotId { starter: @site, number: @started }
   @record(id)
@@ -174,7 +195,6 @@ pub fn Ledger.receive(edit self, slot: Slot, message: Message) {
     :marker(id) => {
       if not @recordings.has(id) { @record(id) }
       @close_cut(id, slot)
-      @send_part_if_finished(id)
     }
     :part(_, _) => @links[slot].log_received(message)
   }
@@ -194,19 +214,31 @@ fn Ledger.record(edit self, id: SnapshotId) {
   @recordings[id] = Part { levels: @levels, cuts }
 }
 
-// Takes in a neighbor's marker, which settles what was in transit from that neighbor.
+// Takes in a neighbor's marker, which settles what was in transit from that neighbor. If that
+// finishes this site's part, sends it to the site that started the snapshot.
 fn Ledger.close_cut(edit self, id: SnapshotId, slot: Slot) {
   edit cut = @recordings[id].cuts[slot]
   if cut.closing is not none { panic("a neighbor sends one marker for each snapshot") }
 
   cut.closing = @links[slot].closing(cut)
   @links[slot].log_received(:marker(id))
-}
 
-fn Ledger.send_part_if_finished(edit self, id: SnapshotId) {
   part = @recordings[id]
   if part.is_finished() and id.starter != @site {
     @links[@site.slot_of(id.starter)].log_sent(:part(id, part))
+  }
+
+  prove every side: Slot {
+    every tank: Tank {
+      @links[side].tank_gain(tank) == (old @links)[side].tank_gain(tank)
+    }
+  }
+
+  prove @links[slot].bears_out(id, part.cuts[slot])
+  prove every other, own in @recordings {
+    is_true_part(@opening, @links, other, own) and has_true_levels(@site, @opening, @links, own)
+  } by {
+    part_stays_true(old self, @links, other, own)
   }
 }
 

@@ -19,6 +19,9 @@ pub type Link {
 }
   claim @transfers == transfers_in(@received)
   claim every id, part in @parts { @received.has(:part(id, part)) }
+  claim every message in @received {
+    if message is :part(id, _) { @parts.has(id) }
+  }
 
 pub fn Link.new() -> Link { Link {} }
 

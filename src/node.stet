@@ -56,6 +56,7 @@ pub fn Node.accept(edit self, slot: Slot, payload: Payload) -> Arrival {
 
   // The logs are left alone, and all that the node learns is what the packet says.
   claim @ledger.site == before.ledger.site and @ledger.opening == before.ledger.opening
+  claim identical(@ledger.recordings, before.ledger.recordings)
   claim every side: Slot {
     link = @ledger.links[side]
     earlier = before.ledger.links[side]
@@ -115,6 +116,7 @@ pub fn Node.save_next(edit self, slot: Slot) {
       + if before.next_to_save(slot) is some(next) { [next] } else { [] }
   claim @ledger.links[1 - slot].received == before.ledger.links[1 - slot].received
   claim @ledger.follows(before.ledger) and @ledger.has_shipped_as(before.ledger)
+  claim @ledger.keeps_recordings_of(before.ledger)
   claim every side: Slot {
     every number, held in @sessions[side].held { before.sessions[side].held.get(number) == held }
   }

@@ -1,5 +1,5 @@
 // A snapshot, and the part of it that each site records.
-import ./stock { Liters, Site, Transfer }
+import ./stock { Liters, Site, Slot, Transfer }
 
 // Each site numbers the snapshots that it starts from 1, so any number of them can overlap.
 pub data SnapshotId { starter: Site, number: Size }
@@ -22,6 +22,8 @@ pub fn Cut.in_transit(self) -> [Transfer] {
 }
 
 pub fn Part.is_finished(self) -> Bool {
+  claim result == every slot: Slot { @cuts[slot].closing is not none }
+
   @cuts[0].closing is not none and @cuts[1].closing is not none
 }
 
@@ -35,6 +37,8 @@ pub fn Part.liters(self) -> Int {
 pub data Snapshot { id: SnapshotId, mill: Part?, farm: Part?, bottler: Part? }
 
 pub fn Snapshot.part(self, site: Site) -> read Part? {
+  claim result == [@mill, @farm, @bottler][Int(site)]
+
   match site {
     :mill => @mill
     :farm => @farm

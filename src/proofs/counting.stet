@@ -1,6 +1,16 @@
 // Why a finished snapshot counts each liter once.
 part of cluster
 
+// A part that the starter has saved came from its neighbor's log, which has only finished ones.
+proof fn saved_part_is_genuine(cluster: Cluster, id: SnapshotId, site: Site, part: Part) {
+  require site != id.starter and link_of(cluster.nodes, id.starter, site).parts.get(id) == part
+  claim cluster.has_finished(site, id, part)
+
+  prove is_in_step(cluster.nodes, site, id.starter)
+  prove link_of(cluster.nodes, id.starter, site).received.has(:part(id, part))
+  prove link_of(cluster.nodes, site, id.starter).sent.has(:part(id, part))
+}
+
 // The marker that closed the receiver's cut is the only one that the sender ever sent it, so both
 // ends cut the link at the same message.
 proof fn link_is_counted_once(

@@ -1,0 +1,55 @@
+// Why a snapshot is complete once every message has been saved.
+part of cluster
+
+// A site that has recorded has sent its marker, on which its neighbor records and closes the cut.
+proof fn marker_is_acted_on(cluster: Cluster, id: SnapshotId, from: Site, to: Site) {
+  require from != to and cluster.has_caught_up() and cluster.has_recorded(from, id)
+  claim cluster.nodes[Int(to)].ledger.recordings.get(id) is some(part)
+    and part.cuts[slot_for(to, from)].closing is not none
+
+  spec cut = cluster.nodes[Int(from)].ledger.recordings[id].cuts[slot_for(from, to)]
+  prove is_in_step(cluster.nodes, from, to)
+  prove link_of(cluster.nodes, from, to).bears_out(id, cut)
+  prove link_of(cluster.nodes, to, from).received[cut.sent] == :marker(id)
+}
+
+// So every site records, and then every site has both markers.
+proof fn part_is_finished(cluster: Cluster, id: SnapshotId, site: Site) {
+  require cluster.has_caught_up() and cluster.has_recorded(id.starter, id)
+  claim cluster.nodes[Int(site)].ledger.recordings.get(id) is some(part) and part.is_finished()
+
+  if neighbor(site, 0) != id.starter {
+    marker_is_acted_on(cluster, id, id.starter, neighbor(site, 0))
+  }
+
+  if neighbor(site, 1) != id.starter {
+    marker_is_acted_on(cluster, id, id.starter, neighbor(site, 1))
+  }
+
+  marker_is_acted_on(cluster, id, neighbor(site, 0), site)
+  marker_is_acted_on(cluster, id, neighbor(site, 1), site)
+}
+
+// A finished part has been sent to the starter, which has saved it.
+proof fn part_has_come(cluster: Cluster, id: SnapshotId, site: Site) {
+  require cluster.has_caught_up() and cluster.has_recorded(id.starter, id) and site != id.starter
+  claim link_of(cluster.nodes, id.starter, site).parts.has(id)
+
+  part_is_finished(cluster, id, site)
+  spec part = cluster.nodes[Int(site)].ledger.recordings[id]
+  prove is_in_step(cluster.nodes, site, id.starter)
+  prove link_of(cluster.nodes, site, id.starter).sent.has(:part(id, part))
+  prove link_of(cluster.nodes, id.starter, site).received.has(:part(id, part))
+}
+
+proof fn every_part_has_come(cluster: Cluster, id: SnapshotId) {
+  require cluster.has_caught_up() and cluster.has_recorded(id.starter, id)
+  claim cluster.nodes[Int(id.starter)].ledger.recordings[id].is_finished()
+  claim every slot: Slot {
+    cluster.nodes[Int(id.starter)].ledger.links[slot].parts.has(id)
+  }
+
+  part_is_finished(cluster, id, id.starter)
+  part_has_come(cluster, id, neighbor(id.starter, 0))
+  part_has_come(cluster, id, neighbor(id.starter, 1))
+}
