@@ -5,7 +5,7 @@
 part proofs/counting, proofs/finishing
 
 import ./ledger { Ledger }
-import ./link { Link, oil_in, transfers_in }
+import ./link { Link, Message, oil_in, transfers_in }
 import ./node { Arrival, Node, Payload, Session, is_saved_in }
 import ./snapshot { Part, Snapshot, SnapshotId }
 import ./stock { Liters, Site, Slot, Tank, Transfer, neighbor }
@@ -102,21 +102,20 @@ pub fn Cluster.send(edit self, transfer: Transfer) {
   // Only a lack of oil stops a transfer, whatever snapshots are under way.
   claim fails == (transfer.liters > (old self).level_of(transfer.source))
   claim if fails { identical(self, old self) }
-
-  // It's put on the link between the sites that it names, and on no other.
-  claim if succeeds {
-    every from: Site {
-      every to: Site {
-        is_its_link = from == transfer.source.site and to == transfer.target.site
-        from == to
-          or link_of(@nodes, from, to).sent
-            == link_of(old @nodes, from, to).sent
-              + if is_its_link { [:transfer(transfer)] } else { [] }
-      }
-    }
-  }
+  claim if succeeds { @has_dispatched(old self, transfer) }
 
   @nodes[Int(transfer.source.site)].send(transfer)
+}
+
+// Whether the transfer has been put on the link between the sites that it names, and on no other.
+pub spec fn Cluster.has_dispatched(self, before: Cluster, transfer: Transfer) -> Bool {
+  every from: Site {
+    every to: Site {
+      is_its_link = from == transfer.source.site and to == transfer.target.site
+      added: [Message] = if is_its_link { [:transfer(transfer)] } else { [] }
+      from == to or link_of(@nodes, from, to).sent == link_of(before.nodes, from, to).sent + added
+    }
+  }
 }
 
 pub fn Cluster.start_snapshot(edit self, site: Site) -> SnapshotId {
@@ -126,6 +125,10 @@ pub fn Cluster.start_snapshot(edit self, site: Site) -> SnapshotId {
 }
 
 pub fn Cluster.save_next(edit self, site: Site, slot: Slot) {
+  claim every other: Site {
+    other == site or identical(@nodes[Int(other)], (old @nodes)[Int(other)])
+  }
+
   spec peer = neighbor(site, slot)
   prove is_in_step(@nodes, peer, site)
   @nodes[Int(site)].save_next(slot)
@@ -136,7 +139,13 @@ pub fn Cluster.save_next(edit self, site: Site, slot: Slot) {
   }
 }
 
-pub fn Cluster.crash(edit self, site: Site) { @nodes[Int(site)].lose_memory() }
+pub fn Cluster.crash(edit self, site: Site) {
+  // A crash takes all of a site's memory, and none of its ledger.
+  claim @node(site).remembers_nothing()
+  claim identical(@node(site).ledger, (old self).node(site).ledger)
+
+  @nodes[Int(site)].lose_memory()
+}
 
 // Puts in flight what a site has to send a neighbor in this tick.
 pub fn Cluster.transmit(edit self, from: Site, slot: Slot, patience: Size) -> List<PacketId> {

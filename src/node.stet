@@ -46,6 +46,16 @@ pub fn Node.start(take saved: Ledger) -> Node {
 // Starts again with nothing but the ledger.
 pub fn Node.lose_memory(edit self) { @sessions = [Session {}, Session {}] }
 
+pub spec fn Node.remembers_nothing(self) -> Bool {
+  every slot: Slot {
+    session = @sessions[slot]
+    session.held.is_empty()
+      and not session.owes_ack
+      and session.next_to_send == 0
+      and session.ticks_waited == 0
+  }
+}
+
 pub fn Node.send(edit self, transfer: Transfer) { @ledger.send(transfer) }
 
 pub fn Node.start_snapshot(edit self) -> SnapshotId { @ledger.start_snapshot() }

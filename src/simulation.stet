@@ -51,6 +51,10 @@ pub type Simulation {
   arrivals: Map<Int, List<PacketId>> = Map(),  // by tick
   events: List<(Int, Event)> = [],  // those that the caller hasn't been told of, with their ticks
 }
+  // However it crashed, a site has no memory while it's down, and so has nothing to save.
+  claim every site: Site {
+    if @statuses[Int(site)] is :down(_) { @cluster.node(site).remembers_nothing() }
+  }
 
 pub fn Simulation.new(take cluster: Cluster, seed: Int) -> Simulation {
   Simulation { cluster, network: Network.new(), rng: random.new(seed) }
@@ -61,6 +65,22 @@ pub fn Simulation.snapshots(self) -> List<Snapshot> { @started.map(id => @cluste
 
 // Carries out a command, and passes `observe` each event with its tick. Fails with a Refusal.
 pub fn Simulation.run(edit self, command: Command, observe: fn(Int, Event)) {
+  // Counting never stops work. Neither a snapshot nor the target's state can hold up a transfer.
+  claim if command is :send(transfer) {
+    fails
+      == ((old @statuses)[Int(transfer.source.site)] is :down(_)
+        or transfer.liters > (old @cluster).level_of(transfer.source))
+  }
+
+  claim if command is :send(transfer) and succeeds {
+    @cluster.has_dispatched(old @cluster, transfer)
+  }
+
+  // Any site that's running can start a snapshot.
+  claim if command is :snapshot(site) { fails == ((old @statuses)[Int(site)] is :down(_)) }
+
+  claim if fails { identical(self, old self) }
+
   match command {
     :send(transfer) => @send(transfer)
     :snapshot(site) => @start_snapshot(site)
@@ -180,6 +200,7 @@ fn Simulation.save_arrivals(edit self, site: Site, slot: Slot) {
       @note(:recorded(site, id))
     }
 
+    prove @statuses[Int(site)] is not :down(_)
     @cluster.save_next(site, slot)
     @note(:saved(site, neighbor(site, slot), message))
   }
@@ -187,6 +208,8 @@ fn Simulation.save_arrivals(edit self, site: Site, slot: Slot) {
 
 // Crashes the site if the script or its luck says so, and returns whether it did.
 fn Simulation.maybe_crash(edit self, site: Site, point: CrashPoint) -> Bool {
+  claim if result { @statuses[Int(site)] is :down(_) } else { @statuses == old @statuses }
+
   until: Int? = match @statuses[Int(site)] {
     :doomed(planned) if planned == point => none
     :running if @crashes is some(crashes) and happens(crashes.chance, edit @rng) =>
