@@ -1,7 +1,70 @@
 // Shorthand that several modules' tests share.
-import ./stock { Liters, Site, Tank, Transfer }
+import random
+import ./stock { Liters, Site, Tank, Transfer, neighbor }
 
 // A transfer between the first tanks of two sites.
 pub fn oil(from: Site, to: Site, liters: Liters) -> Transfer {
   Transfer { source: Tank { site: from, index: 0 }, target: Tank { site: to, index: 0 }, liters }
+}
+
+// Each site has several tanks, which aren't declared together or in the order of their names.
+pub const tanks: List<(Text, Int)> = [
+  ("farm.south", 3000),
+  ("mill.spare", 70),
+  ("bottler.vat", 2000),
+  ("farm.north", 5000),
+  ("mill.press", 900),
+  ("farm.east", 0),
+  ("bottler.line", 40),
+]
+
+// A script with every kind of command in it. It ends with the network mended and the sites running,
+// and time for all the work to finish. Each transfer has as many liters as its line's number.
+pub fn random_script(seed: Int) -> Text {
+  var rng = random.new(seed), lines: List<Text> = ["seed {seed}"]
+  for (name, liters) in tanks { lines.push("tank {name} {liters}") }
+  for _ in 0..300 { lines.push(random_line(lines.size + 1, edit rng)) }
+
+  lines += ["loss 0%", "repeats 0%", "delays 1", "crashes 0% for 1"]
+  lines += ["mend mill farm", "mend mill bottler", "mend farm bottler"]
+
+  // Each of the three sites may still be awaiting a `crash … before`.
+  for _ in 0..4 {
+    lines += ["restart mill", "restart farm", "restart bottler", "wait 150"]
+  }
+
+  lines.join("\n")
+}
+
+fn random_line(number: Int, edit rng: random.Rng) -> Text {
+  site = Site.all[rng.below(3)]
+  peer = neighbor(site, rng.below(2))
+  route = "{site.name} {peer.name}"
+  kind = ["transfer", "marker", "part", "ack"][rng.below(4)]
+  shortest = rng.between(1, 4)
+  span = "{shortest}..{shortest + rng.below(8)}"
+  match rng.below(100) {
+    0..=34 => "send {random_tank(site, edit rng)} {random_tank(peer, edit rng)} {number}"
+    35..=39 => "snapshot {site.name}"
+    40..=64 => "wait {rng.between(1, 6)}"
+    65..=66 => "loss {rng.below(40)}%"
+    67..=68 => "repeats {rng.below(60)}%"
+    69..=70 => "delays {span}"
+    71..=73 => "crashes {rng.below(25)}% for {span}"
+    74..=75 => "lose {kind} {route}"
+    76..=77 => "repeat {kind} {route}"
+    78..=79 => "delay {kind} {route} {rng.between(1, 30)}"
+    80 => "cut {route}"
+    81..=84 => "mend {route}"
+    85 => "crash {site.name}"
+    86 => "crash {site.name} before saving"
+    87 => "crash {site.name} before sending"
+    88..=89 => "show"
+    else => "restart {site.name}"
+  }
+}
+
+fn random_tank(site: Site, edit rng: random.Rng) -> Text {
+  own = tanks.filter(((name, _)) => name.starts_with(site.name))
+  own[rng.below(own.size)].0
 }
