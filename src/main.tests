@@ -1,5 +1,7 @@
 // These tests run the real main on a simulated machine.
 import server/scenarios { CommandResult, run_command }
+import ./bookkeeper
+import ./helpers { random_script }
 
 const late_marker: [u8] = embed "../examples/late-marker.oil"
 const crash: [u8] = embed "../examples/crash.oil"
@@ -43,6 +45,58 @@ test "a snapshot has no total until the last part has come" with scenarios {
       in transit farm.north -> bottler.line    300 L
       total                                  5,940 L
     """))
+}
+
+test "each figure stands beside its own tank, and each transfer beside its route" with scenarios {
+  input = """
+    tank farm.south 3000
+    tank mill.spare 70
+    tank bottler.vat 2000
+    tank farm.north 5000
+    tank mill.press 900
+    tank bottler.line 40
+    send mill.press farm.north 120
+    send mill.spare farm.south 7
+    send bottler.line farm.north 15
+    send farm.north bottler.line 300
+    send farm.south mill.press 1000
+    send mill.press farm.south 781
+    lose part mill farm
+    snapshot bottler
+    snapshot farm
+    wait 5
+    """
+  with_tool(() => expect_output(input, """
+    line 12 is refused: mill.press holds only 780 L
+    == At the end, tick 5: 1 of 2 snapshots complete
+    snapshot bottler-1: complete
+      mill.spare                                 63 L
+      mill.press                              1,780 L
+      farm.south                              2,007 L
+      farm.north                              4,835 L
+      bottler.vat                             2,000 L
+      bottler.line                               25 L
+      in transit farm.north -> bottler.line     300 L
+      total                                  11,010 L
+    snapshot farm-1: INCOMPLETE, no part from mill
+      farm.south                             2,000 L
+      farm.north                             4,700 L
+      bottler.vat                            2,000 L
+      bottler.line                             325 L
+      in transit mill.press -> farm.north      120 L
+      in transit mill.spare -> farm.south        7 L
+      in transit bottler.line -> farm.north     15 L
+    """))
+}
+
+test "every report of a random script is what a bookkeeper works out" (seed: Int) with scenarios {
+  input = random_script(seed)
+  with_tool(() => {
+    expected = bookkeeper.expected_lines(input, run_command("--trace", input: input).stdout)
+    printed = run_command("", input: input)
+    expect printed.exit_code == 0
+    expect printed.stdout.lines().map(line => line.words().list().join(" ")) == expected
+  })
 }
 
 test "a refused command is reported, and the run goes on" with scenarios {
