@@ -26,7 +26,8 @@ fn read_script(file: cli.File?) -> Script {
   script.parse(bytes.utf8() else fail NotText {})
 }
 
-fn play(plan: Script, seed: Int, is_tracing: Bool) {
+// It may only print, so no clock or outside luck can keep a run from being replayed.
+fn play(plan: Script, seed: Int, is_tracing: Bool) uses Console {
   cluster = Cluster.new(plan.opening(:mill), plan.opening(:farm), plan.opening(:bottler))
   var firm = Simulation.new(cluster, seed)
   for step in plan.steps {

@@ -141,6 +141,15 @@ test "a run replays from its seed, which --seed replaces" with scenarios {
   })
 }
 
+test "the seed is 0 if it's left out" with scenarios {
+  unseeded = storm.replace("seed 7", "")
+  with_tool(() => {
+    trace = run_command("--trace", input: unseeded)
+    expect trace == run_command("--trace --seed 0", input: storm)
+    expect trace != run_command("--trace --seed 1", input: storm)
+  })
+}
+
 test "a script that can't be read plays nothing" with scenarios {
   with_tool(() => {
     expect run_command("in").stdout == "== At the end, tick 0: 0 of 0 snapshots complete\n"
