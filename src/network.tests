@@ -1,4 +1,5 @@
 import ./helpers { oil }
+import ./snapshot { Cut, Part, SnapshotId }
 
 fn ack(from: Site, to: Site) -> Packet { Packet { from, to, payload: :ack(0) } }
 
@@ -37,4 +38,56 @@ test "planned mishaps befall the packets that they name, one each and in order" 
   for expected in [Fate.once(7), :lost, :twice(1, 1), :once(1)] {
     expect network.fate(packet, edit rng) == expected
   }
+}
+
+test "a plan picks out just its kind of packet, going just its way" {
+  id = SnapshotId { starter: :farm, number: 1 }
+  cut = Cut { sent: 0, received: 0, transfers: 0 }
+  payloads: List<(Kind, Payload)> = [
+    (:transfer, :message(0, :transfer(oil(:mill, :farm, 1)))),
+    (:marker, :message(0, :marker(id))),
+    (:part, :message(0, :part(id, Part { levels: [], cuts: [cut, cut] }))),
+    (:ack, :ack(0)),
+  ]
+
+  planned = each(Kind.all)
+  (kind, payload) = payloads[each(0..4)]
+  var network = Network.new(), rng = random.new(1)
+  network.apply(:plan(Traffic { kind: planned, from: :mill, to: :farm }, :lose))
+  for (from, to) in [(Site.farm, Site.mill), (:mill, :bottler), (:bottler, :farm)] {
+    expect network.fate(Packet { from, to, payload }, edit rng) == :once(1)
+  }
+
+  fate = network.fate(Packet { from: :mill, to: :farm, payload }, edit rng)
+  expect fate == if kind == planned { :lost } else { :once(1) }
+}
+
+test "a plan waits out a cut, and then takes the place of luck" {
+  var network = Network.new(), rng = random.new(1)
+  network.apply(:loss(100))
+  network.apply(:cut(:mill, :farm))
+  network.apply(:plan(Traffic { kind: :ack, from: :mill, to: :farm }, :delay(7)))
+  expect network.fate(ack(:mill, :farm), edit rng) == :lost
+
+  network.apply(:mend(:mill, :farm))
+  expect network.fate(ack(:mill, :farm), edit rng) == :once(7)
+  for _ in 0..1000 { expect network.fate(ack(:mill, :farm), edit rng) == :lost }
+}
+
+test "mending one link leaves another cut" {
+  var network = Network.new(), rng = random.new(1)
+  for change in [Change.cut(:mill, :farm), :cut(:mill, :bottler), :mend(:mill, :farm)] {
+    network.apply(change)
+  }
+
+  expect network.fate(ack(:mill, :bottler), edit rng) == :lost
+  expect network.fate(ack(:bottler, :mill), edit rng) == :lost
+}
+
+test "each copy of a repeated packet takes its own time" {
+  var network = Network.new(), rng = random.new(1)
+  network.apply(:repeats(100))
+  network.apply(:delay(Span { shortest: 2, longest: 3 }))
+  fates = List.filled_by(1000, _ => network.fate(ack(:mill, :farm), edit rng))
+  expect Set.of(fates) == Set.of([Fate.twice(2, 2), :twice(2, 3), :twice(3, 2), :twice(3, 3)])
 }

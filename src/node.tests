@@ -82,9 +82,18 @@ test "messages are resent after a wait or a crash, until they're acknowledged" {
   for _ in 0..10 { expect mill.transmit(other, patience).is_empty() }
 }
 
+test "only an acknowledgment that's news puts off the resending" {
+  count = each(0, 1)
+  var mill = mill_that_sent([1, 2])
+  first = mill.transmit(other, patience)
+  for _ in 1..patience { _ = mill.transmit(other, patience) }
+  _ = mill.accept(other, :ack(count))
+  expect mill.transmit(other, patience) == if count == 0 { first } else { [] }
+}
+
 test "a backlog goes out a window at a time" {
-  var mill = mill_that_sent(List.filled(window + 10, 1))
-  expect mill.transmit(other, patience).size == window
+  var mill = mill_that_sent(List.filled(74, 1))
+  expect mill.transmit(other, patience).size == 64
   _ = mill.accept(other, :ack(4))
   expect mill.transmit(other, patience).size == 4
 }

@@ -1,4 +1,5 @@
 import ./helpers { oil }
+import ./network { Traffic }
 
 fn small_firm(seed: Int = 0) -> Simulation { Simulation.new(Cluster.new([900], [500], [0]), seed) }
 
@@ -56,6 +57,88 @@ test "a site that crashed by chance restarts by itself, unless the script then c
     == :crashed(:mill, :sending)
   expect firm.play([:wait(1)]) == [:restarted(:mill)]
   expect not firm.play([:wait(1), :crash(:mill), :wait(50)]).has(:restarted(:mill))
+}
+
+test "sites crash about as often, and for as long, as they're set to" {
+  var firm = small_firm(), downtimes = Set<Int>(), crashed_at = 0, crashes = 0, saves = 0
+  _ = firm.play([:crashes(Crashes { chance: 20, downtime: Span { shortest: 2, longest: 4 } })])
+  for _ in 0..900 { _ = firm.play([:send(oil(:mill, :farm, 1))]) }
+  firm.run(:wait(10_000), (tick, event) => match event {
+    :saved(:farm, _, _) => saves += 1
+    :crashed(:farm, point) => {
+      crashed_at = tick
+      if point == :saving { crashes += 1 }
+    }
+    :restarted(:farm) => downtimes.add(tick - crashed_at)
+    else => {}
+  })
+
+  // One try in five ends in a crash, so 900 saves take about 225 crashes.
+  expect saves == 900 and 175 < crashes < 275
+  expect downtimes == Set.of([2, 3, 4])
+}
+
+test "a site that awaits a planned crash doesn't crash by chance, or come back by itself" {
+  var firm = small_firm()
+  _ = firm.play([:crash_before(:mill, :saving), :send(oil(:mill, :farm, 1))])
+  certain = Crashes { chance: 100, downtime: Span { shortest: 1, longest: 1 } }
+  expect not firm.play([:crashes(certain), :wait(50)]).any(event => event is :crashed(:mill, _))
+
+  _ = firm.play([:crashes(Crashes { ..certain, chance: 0 }), :send(oil(:farm, :mill, 1))])
+  events = firm.play([:wait(50)])
+  expect events.has(:crashed(:mill, :saving)) and not events.has(:restarted(:mill))
+}
+
+test "a snapshot can be read while the site that started it is down" {
+  var firm = small_firm()
+  _ = firm.play([:snapshot(:farm), :wait(3), :crash(:farm)])
+  expect firm.totals() == [1400]
+}
+
+const mill_to_farm = Traffic { kind: :transfer, from: :mill, to: :farm }
+
+test "a lost message is resent after twice the longest delay and 8 ticks more" {
+  var firm = small_firm(), ticks = List<Int>()
+  _ = firm.play([
+    :network(:delay(Span { shortest: 2, longest: 5 })),
+    :network(:plan(mill_to_farm, :lose)),
+    :network(:plan(mill_to_farm, :lose)),
+    :wait(7),
+    :send(oil(:mill, :farm, 1)),
+  ])
+  firm.run(:wait(100), (tick, event) => if event is :sent(packet, _) and packet.from == :mill {
+    ticks.push(tick)
+  })
+
+  expect ticks == [7, 25, 43]
+}
+
+test "a message that's held back for longer is overtaken by its resent copy" {
+  var firm = small_firm()
+  _ = firm.play([:network(:plan(mill_to_farm, :delay(30))), :send(oil(:mill, :farm, 1)), :wait(11)])
+  expect firm.levels() == [899, 501, 0]
+  expect firm.play([:wait(19)]).last() is some(:arrived(_, :repeated))
+  expect firm.levels() == [899, 501, 0]
+}
+
+test "a cut spares a packet that has left, but not one that's waiting for the next tick" {
+  var firm = small_firm()
+  _ = firm.play([
+    :network(:plan(mill_to_farm, :delay(5))),
+    :send(oil(:mill, :farm, 1)),
+    :wait(1),
+    :send(oil(:mill, :farm, 20)),
+    :network(:cut(:mill, :farm)),
+    :wait(50),
+  ])
+  expect firm.levels() == [879, 501, 0]
+}
+
+test "a transfer of no oil is carried and listed like any other" {
+  var firm = small_firm()
+  _ = firm.play([:send(oil(:bottler, :mill, 0)), :snapshot(:mill), :wait(3)])
+  expect firm.snapshots()[0].mill is some(part)
+    and part.cuts[1].in_transit() == [oil(:bottler, :mill, 0)]
 }
 
 // Each site sends 10 liters round the ring 40 times and starts snapshots, amid every kind of fault.
