@@ -154,6 +154,7 @@ test "a script that can't be read plays nothing" with scenarios {
   with_tool(() => {
     expect run_command("in").stdout == "== At the end, tick 0: 0 of 0 snapshots complete\n"
     expect run_command("x") == refused("\"x\": no such file or folder")
+    expect run_command("in --seed x") == refused("--seed has to be an integer (see --help)")
     expect run_command("", input: [0xff]) == refused("the script isn't UTF-8 text")
     expect run_command("", input: "show\nwait") == refused("line 2: expected wait TICKS")
   })

@@ -40,7 +40,46 @@ test "each command" {
   expect command("crashes 5% for 2..9") == :crashes(Crashes { chance: 5, downtime: span })
   expect command("crash mill") == :crash(:mill)
   expect command("crash mill before saving") == :crash_before(:mill, :saving)
+  expect command("crash farm before sending") == :crash_before(:farm, :sending)
   expect command("restart mill") == :restart(:mill)
+}
+
+test "a tank's name leads to its own number and stock, at either end of a transfer" {
+  spare = Tank { site: :mill, index: 1 }
+  north = Tank { site: :farm, index: 0 }
+  expect command("send mill.spare farm.north 0")
+    == :send(Transfer { source: spare, target: north, liters: 0 })
+  expect command("send farm.north mill.spare 7")
+    == :send(Transfer { source: north, target: spare, liters: 7 })
+
+  script = parse(tanks)
+  expect script.name_of(spare) == "mill.spare" and script.opening(:mill)[spare.index] == 5
+}
+
+test "a command with a word too many is told its form" {
+  for form in [
+    "seed NUMBER",
+    "tank SITE.NAME LITERS",
+    "send TANK TANK LITERS",
+    "snapshot SITE",
+    "wait TICKS",
+    "loss N%",
+    "repeats N%",
+    "delays TICKS..TICKS",
+    "crashes N% for TICKS..TICKS",
+    "lose KIND SITE SITE",
+    "repeat KIND SITE SITE",
+    "delay KIND SITE SITE TICKS",
+    "cut SITE SITE",
+    "mend SITE SITE",
+    "restart SITE",
+  ] {
+    expect mistake("{form} now") == "1: expected {form}"
+  }
+
+  expect mistake("show now") == "1: expected nothing after show"
+  expect mistake("crash mill now")
+    == "1: expected crash SITE, which may end with before saving or before sending"
 }
 
 test "a mistake is reported with its line" {
@@ -56,12 +95,18 @@ test "a mistake is reported with its line" {
     ),
     ("tank mill.press 1", "there's already a tank called mill.press"),
     ("tank mill. 1", `expected a name such as mill.press, but found "mill."`),
+    ("tank press 1", `expected a name such as mill.press, but found "press"`),
+    ("tank mill.\u{1b} 1", "expected a name such as mill.press, but found \"mill.\u{1b}\""),
+    ("seed lucky", `expected a whole number, but found "lucky"`),
     ("tank shop.a 1", `expected mill, farm or bottler, but found "shop"`),
     ("wait 0", `expected from 1 to 1000000 ticks, but found "0"`),
+    ("wait 1000001", `expected from 1 to 1000000 ticks, but found "1000001"`),
     ("loss 101%", `expected from 0% to 100%, but found "101%"`),
     ("loss 5", `expected from 0% to 100%, but found "5"`),
     ("delays 9..2", `expected the shorter time first, but found "9..2"`),
     ("cut mill mill", `expected another site, but found "mill"`),
+    ("mend farm farm", `expected another site, but found "farm"`),
+    ("lose ack mill mill", `expected another site, but found "mill"`),
     ("lose oil mill farm", `expected transfer, marker, part or ack, but found "oil"`),
     ("crash mill before lunch", `expected saving or sending, but found "lunch"`),
   ] {
@@ -69,5 +114,6 @@ test "a mistake is reported with its line" {
   }
 
   expect mistake("wait 1\ntank mill.a 1") == "2: seed and tank lines have to come before all others"
+  expect mistake("show\nseed 1") == "2: seed and tank lines have to come before all others"
   expect mistake("seed 1\nseed 2") == "2: the seed is already set"
 }
