@@ -221,3 +221,15 @@ test "a trace shows what overtook what, and tracing doesn't change the run" with
       .ends_with(run_command("", input: storm).stdout)
   })
 }
+
+test "a trace says truly when each copy of a repeated packet will come" with scenarios {
+  input = "seed {each(0..5)}\ndelays 1..50\nrepeat marker mill farm\nsnapshot mill\nwait 50"
+  with_tool(() => {
+    trace = run_command("--trace", input: input).stdout
+    line = trace.lines().first_where(line => line.contains("repeated")) else panic("it's planned")
+    [.., "takes", first, "and", second] = line.words().list() else panic("it has two delays")
+    arrivals = trace.lines().filter(event => event.contains("farm gets #1 marker mill-1 from mill"))
+    expect arrivals.map(event => "{event.cut(' ').0}").sorted()
+      == ["[{first}]", "[{second}]"].sorted()
+  })
+}

@@ -65,6 +65,7 @@ test "a plan picks out just its kind of packet, going just its way" {
 test "a plan waits out a cut, and then takes the place of luck" {
   var network = Network.new(), rng = random.new(1)
   network.apply(:loss(100))
+  network.apply(:delay(Span { shortest: 20, longest: 30 }))
   network.apply(:cut(:mill, :farm))
   network.apply(:plan(Traffic { kind: :ack, from: :mill, to: :farm }, :delay(7)))
   expect network.fate(ack(:mill, :farm), edit rng) == :lost

@@ -67,6 +67,14 @@ test "a message that's only in memory isn't acknowledged" {
   expect farm.next_to_save(other) is none and farm.ledger.levels == [0]
 }
 
+test "a save is acknowledged, even if an acknowledgment has gone since the message came" {
+  var mill = mill_that_sent([30]), farm = empty_farm()
+  _ = farm.accept(other, mill.transmit(other, patience)[0])
+  _ = farm.transmit(other, patience)
+  farm.save_all()
+  expect farm.transmit(other, patience) == [:ack(1)]
+}
+
 test "messages are resent after a wait or a crash, until they're acknowledged" {
   var mill = mill_that_sent([1, 2])
   first = mill.transmit(other, patience)
