@@ -248,9 +248,6 @@ pub fn Cluster.snapshot(self, id: SnapshotId) -> Snapshot {
     if snapshot.mill is some(mill)
         and snapshot.farm is some(farm)
         and snapshot.bottler is some(bottler) {
-      prove snapshot.part(:mill) == mill
-        and snapshot.part(:farm) == farm
-        and snapshot.part(:bottler) == bottler
       parts_add_up(self, id, mill, farm, bottler)
     }
   }

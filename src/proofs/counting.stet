@@ -8,7 +8,6 @@ proof fn saved_part_is_genuine(cluster: Cluster, id: SnapshotId, site: Site, par
 
   prove is_in_step(cluster.nodes, site, id.starter)
   prove link_of(cluster.nodes, id.starter, site).received.has(:part(id, part))
-  prove link_of(cluster.nodes, site, id.starter).sent.has(:part(id, part))
 }
 
 // The marker that closed the receiver's cut is the only one that the sender ever sent it, so both

@@ -7,10 +7,7 @@ proof fn marker_is_acted_on(cluster: Cluster, id: SnapshotId, from: Site, to: Si
   claim cluster.nodes[Int(to)].ledger.recordings.get(id) is some(part)
     and part.cuts[slot_for(to, from)].closing is not none
 
-  spec cut = cluster.nodes[Int(from)].ledger.recordings[id].cuts[slot_for(from, to)]
   prove is_in_step(cluster.nodes, from, to)
-  prove link_of(cluster.nodes, from, to).bears_out(id, cut)
-  prove link_of(cluster.nodes, to, from).received[cut.sent] == :marker(id)
 }
 
 // So every site records, and then every site has both markers.
@@ -39,7 +36,6 @@ proof fn part_has_come(cluster: Cluster, id: SnapshotId, site: Site) {
   spec part = cluster.nodes[Int(site)].ledger.recordings[id]
   prove is_in_step(cluster.nodes, site, id.starter)
   prove link_of(cluster.nodes, site, id.starter).sent.has(:part(id, part))
-  prove link_of(cluster.nodes, id.starter, site).received.has(:part(id, part))
 }
 
 proof fn every_part_has_come(cluster: Cluster, id: SnapshotId) {

@@ -11,9 +11,6 @@ proof fn cut_stays_true(before: Link, link: Link, id: SnapshotId, earlier: Cut, 
   claim every tank: Tank {
     link.tank_gain_at(tank, cut) == before.tank_gain_at(tank, earlier)
   }
-
-  prove link.sent.first_items(cut.sent) == before.sent.first_items(cut.sent)
-  prove link.received.first_items(cut.received) == before.received.first_items(cut.received)
 }
 
 proof fn part_stays_true(before: Ledger, links: [Link; 2], id: SnapshotId, part: Part) {
