@@ -65,22 +65,48 @@ src/cluster.stet joins the three nodes, and src/simulation.stet and src/network.
 
 ## What's proved
 These hold for every order in which packets are delivered, lost or repeated and sites crash.
+
+**Snapshots**
 - A snapshot's total is exactly the opening stock.
+- Each tank's figure is what that tank held when its site recorded. A recording is never dropped or
+  revised.
 - On each link, a snapshot lists as in transit just the transfers that left before the sender
   recorded and hadn't been credited when the receiver did. No site records oil that left after its
   sender recorded.
-- A snapshot has a total only if it has the finished part of all three sites.
-- A site takes a neighbor's messages in order, and none twice. None counts as acknowledged until
-  it's saved. The oil in the tanks and on its way always adds up to the opening stock.
-- A site's rules refuse a transfer only if its tank holds too little, and a transfer changes just
-  the tanks that it names.
+- A snapshot has a total only if it has the finished part of all three sites. It does have one
+  whenever every message that's been sent has been saved by its receiver.
 
-The proofs don't say that anything ever arrives, or that the program can't stop on a failed check.
-It checks as it runs that a snapshot's name isn't reused, that no neighbor sends its marker twice,
-and that tank numbers and sums are in range.
+**Transfers**
+- A transfer is logged once and as it was given, on the link to the site that it names. No snapshot,
+  packet or crash adds a transfer or takes one back.
+- Each tank holds its opening stock, less the oil that was sent from it, plus the oil that named it
+  and has been saved. The oil in the tanks and on its way always adds up to the opening stock.
+- A site takes a neighbor's messages in order, and none twice. None counts as acknowledged until
+  it's saved.
+
+**The simulation**
+- A `send` is refused only if the sending site is down or its tank holds too little, whatever is
+  being counted and whether or not the other site is down. A `snapshot` is refused only at a site
+  that's down. A command that's refused changes nothing.
+- A site that's down has no memory, whether it crashed by the script or by chance. Losing its memory
+  leaves its ledger as it was.
+
+**Where the proofs stop.** They begin at a command that has been read, and end at a snapshot's
+figures, in which tanks are numbered and not named. They don't say that a message ever arrives, or
+that the program can't stop on a failed check. It checks as it runs that a snapshot's name isn't
+reused, that no neighbor sends its marker twice, that a packet is in flight when it's delivered,
+lost or repeated, and that tank numbers, acknowledgments and sums are in range.
+
+The compiler also checks that playing a script uses no real clock and no luck but the seed's.
 
 ## What's only tested
-- Once messages get through, every transfer arrives and every snapshot finishes.
-- Each tank's figure in a snapshot is what that tank held, as an all-seeing auditor saw it.
-- The clock, the faults, replaying, reading scripts and all that's printed.
-- Large runs: a million transfers with nearly 10,000 snapshots take about 2 s and 420 MB.
+- Once the sites are running and packets get through, every message is resent until it's saved. So
+  every transfer arrives and every snapshot finishes. An auditor who sees every site at once checks
+  this, and each snapshot too (src/auditor.tests).
+- The clock and the faults: when packets arrive and are resent, when sites crash and restart, and
+  that a site does nothing while it's down. A watcher checks random scripts' events
+  (src/watcher.tests), and examples check the rates and times.
+- All that's printed, including that each figure stands beside the right tank's name. The reports of
+  random scripts are compared with what a bookkeeper works out by name (src/bookkeeper.tests).
+- Reading scripts and options, and that a seed replays its run.
+- Large runs: a million transfers with nearly 10,000 snapshots take about 2 s and 500 MB.
