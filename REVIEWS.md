@@ -1,0 +1,51 @@
+# Reviews
+
+## 2027-01-06, independent review
+Tried, through the built program:
+- 1,500 random scripts with up to 100% loss, repeats and crashes, and tanks of up to 10^17 liters,
+  against a separate tally of each tank. Every snapshot added up, and once the sites stayed up,
+  every one finished.
+- Odd text (a byte-order mark, CR LF, tabs, `#` and control characters in names), a script twice
+  over, a link, a pipe, a folder, a full disk, and the program's output as its input.
+- Long outages with backlogs, many tanks and many snapshots, and two planned faults that meet.
+- The last author's two loose ends. 32 million lost packets leave no memory behind, and the prover
+  refuses a slip that misnumbers snapshots.
+
+No wrong total or tank figure turned up.
+
+### Bugs
+1. **A planned crash can silently never happen.** README.md says that a site crashes when it next
+   has something to send, so the farm should crash at tick 0 here. It sent its oil and stayed up, and
+   no line was refused. So a script can seem to survive a crash that it never had.
+
+       tank mill.a 9
+       tank farm.b 9
+       crash farm before sending
+       crash farm before saving
+       send farm.b mill.a 4
+       wait 3
+
+   The plan is also lost if the fourth line is replaced by `crash farm` and `restart farm`.
+2. **Waiting for a site that's down takes minutes, if it's owed a part with much oil in transit.**
+   Give 200,000 lines of `send mill.press farm.north 1`, and then `cut mill farm`,
+   `snapshot bottler`, `wait 3`, `crash bottler`, `mend mill farm`, `wait 1000000`. It should take
+   about a second, as such a backlog does with the bottler up. It was stopped after 4 minutes. With
+   50,000 transfers it took 50 s.
+3. **NOTES.md gives the wrong time for a resend.** With `delays 5`, send a transfer, wait a tick, and
+   send another that's lost. By NOTES.md it's resent at tick 19, and it was at 27. That's a fair time,
+   18 ticks after the first one was acknowledged, so it's the note that's wrong.
+
+### For the owner to decide
+- **Should `delay` be able to make a marker very late?** It holds back one packet, and the sender
+  resends. After `delay marker mill farm 50`, the farm has the marker at tick 11, and only `--trace`
+  shows why. To be later takes a `cut`, or a `delay` for each copy. It could hold the copies too.
+- **Should an incomplete snapshot say which site holds it up?** With just the bottler down, it says
+  "no part from mill, farm, bottler" and lists nothing, since the others lack the bottler's marker.
+  It could say whose marker or part is awaited.
+- **May a transfer wait behind counting?** It's never refused for that, but it shares its link's
+  queue. Sent after 1,000 snapshots, one arrived at tick 31 in place of 1. Markers could have their
+  own queue.
+- **Should two tanks whose names look alike be refused?** `mill.depósito` can be declared twice, with
+  its accent encoded in two ways. Both are counted rightly, but their rows look the same.
+- **Should lines that end in a lone CR be read?** Such a file is one line, so if it starts with a
+  comment, it plays nothing and exits with 0.
