@@ -89,6 +89,23 @@ test "a site that awaits a planned crash doesn't crash by chance, or come back b
   expect events.has(:crashed(:mill, :saving)) and not events.has(:restarted(:mill))
 }
 
+test "a site that awaits both planned crashes has each in its turn" {
+  points: List<CrashPoint> = each([:saving, :sending], [:sending, :saving])
+  var firm = small_firm()
+  _ = firm.play(points.map(point => :crash_before(:farm, point)))
+  _ = firm.play([:send(oil(:farm, :mill, 4)), :send(oil(:mill, :farm, 1))])
+  expect firm.play([:wait(50)]).has(:crashed(:farm, :sending))
+  expect firm.play([:restart(:farm), :wait(50)]).has(:crashed(:farm, :saving))
+  expect not firm.play([:restart(:farm), :wait(50)]).any(event => event is :crashed(_, _))
+  expect firm.levels() == [903, 497, 0]
+}
+
+test "a planned crash outlasts another crash and its restart" {
+  var firm = small_firm()
+  _ = firm.play([:crash_before(:farm, :sending), :crash(:farm), :restart(:farm)])
+  expect firm.play([:send(oil(:farm, :mill, 4)), :wait(3)]).has(:crashed(:farm, :sending))
+}
+
 test "a snapshot can be read while the site that started it is down" {
   var firm = small_firm()
   _ = firm.play([:snapshot(:farm), :wait(3), :crash(:farm)])
