@@ -28,8 +28,8 @@ pub fn random_script(seed: Int) -> Text {
   lines += ["loss 0%", "repeats 0%", "delays 1", "crashes 0% for 1"]
   lines += ["mend mill farm", "mend mill bottler", "mend farm bottler"]
 
-  // Each of the three sites may still be awaiting a `crash … before`.
-  for _ in 0..4 {
+  // Each of the three sites may still be awaiting both kinds of `crash … before`.
+  for _ in 0..7 {
     lines += ["restart mill", "restart farm", "restart bottler", "wait 150"]
   }
 

@@ -14,7 +14,7 @@ data Watched {
   is_down: Bool = false,
   restarts_between: (Int, Int)? = none,  // ticks, if it's down by chance
   ledger_while_down: Ledger? = none,
-  doom: CrashPoint? = none,
+  planned: Set<CrashPoint> = Set(),           // the crashes that it's owed
   memory: Map<(Site, Int), Message> = Map(),  // by sender and number
   saved: Map<Site, Int> = Map(),              // how many messages, by sender
 }
@@ -64,7 +64,7 @@ fn Watcher.follow_command(edit self, command: Command, events: [Event]) {
       }
     }
     :crashes(crashes) => @crashes = crashes
-    :crash_before(site, point) => @sites[site].doom = point
+    :crash_before(site, point) => @sites[site].planned.add(point)
     :crash(site) => {
       expect events == if @sites[site].is_down { [] } else { [:crashed(site, none)] }
       @sites[site].restarts_between = none
@@ -85,7 +85,7 @@ fn Watcher.follow_event(edit self, tick: Int, event: Event) {
     }
     :recorded(site, _) => expect not @sites[site].is_down
     :sent(packet, fate) => {
-      expect not @sites[packet.from].is_down and @sites[packet.from].doom != :sending
+      expect not @sites[packet.from].is_down and not @sites[packet.from].planned.has(:sending)
       match fate {
         :lost => {}
         :once(delay) => @on_the_wire.push((tick + delay, packet))
@@ -108,7 +108,7 @@ fn Watcher.follow_event(edit self, tick: Int, event: Event) {
     :restarted(site) => {
       edit watched = @sites[site]
       expect watched.restarts_between is some((earliest, latest)) and earliest <= tick <= latest
-      watched = Watched { levels: watched.levels, saved: watched.saved }
+      watched = Watched { levels: watched.levels, planned: watched.planned, saved: watched.saved }
     }
   }
 }
@@ -127,7 +127,7 @@ fn Watched.remember(edit self, from: Site, number: Int, message: Message) -> Arr
 // A site saves the next message in order, which has to have come since it last crashed.
 fn Watcher.follow_save(edit self, site: Site, from: Site, message: Message) {
   edit watched = @sites[site]
-  expect not watched.is_down and watched.doom != :saving
+  expect not watched.is_down and not watched.planned.has(:saving)
   expect watched.memory.swap_remove((from, watched.saved.get(from) else 0)) == message
   watched.saved.increment(from)
 
@@ -141,7 +141,7 @@ fn Watcher.follow_crash(edit self, tick: Int, site: Site, point: CrashPoint?) {
   edit watched = @sites[site]
   expect not watched.is_down
   if point is some(moment) {
-    if watched.doom is none {
+    if watched.planned.is_empty() {
       crashes = @crashes else panic("no crashes were asked for")
       expect crashes.chance > 0
       watched.restarts_between = (tick + crashes.downtime.shortest, tick + crashes.downtime.longest)
@@ -149,9 +149,14 @@ fn Watcher.follow_crash(edit self, tick: Int, site: Site, point: CrashPoint?) {
         @rare.add("a crash by chance before {moment.name}, with messages held")
       }
     } else {
-      expect watched.doom == moment
+      expect watched.planned.swap_remove(moment)
       @rare.add("a planned crash before {moment.name}")
     }
+  }
+
+  if not watched.planned.is_empty() {
+    cause = if point is none { "by `crash`" } else { "as planned" }
+    @rare.add("a crash {cause}, with another still planned")
   }
 
   watched.is_down = true
@@ -193,6 +198,8 @@ test "those runs reach the rare cases" {
   var reached = Set<Text>()
   for seed in 0..20 { reached.add_all(watch(seed)) }
   expect reached.keys().sorted() == [
+    "a crash as planned, with another still planned",
+    "a crash by `crash`, with another still planned",
     "a crash by chance before saving, with messages held",
     "a crash by chance before sending, with messages held",
     "a planned crash before saving",
