@@ -35,6 +35,8 @@
   run ends where the script does, with no extra time to finish.
 - A `cut` spares packets that are already on their way. A planned `lose`, `repeat` or `delay` waits
   for a packet that isn't cut off, and that may be a resent one.
-- `crash` of a site that's down by chance cancels its restart. A site that awaits a
-  `crash … before` doesn't crash by chance meanwhile.
+- `crash` of a site that's down by chance cancels its restart.
+- A `crash … before` waits until it happens, even through another crash and a restart, and the site
+  doesn't crash by chance meanwhile. A site can await both kinds. Asking again for one that it
+  already awaits changes nothing.
 - A site keeps every message that it has sent or received, so memory grows with the run.

@@ -38,7 +38,7 @@ pub type Event =
   | crashed(Site, CrashPoint?)
   | restarted(Site)
 
-type Status = running | doomed(CrashPoint) | down(until: Int?)
+type Status = running | down(until: Int?)
 
 pub type Simulation {
   pub readonly cluster: Cluster,
@@ -47,6 +47,7 @@ pub type Simulation {
   statuses: [Status; 3] = [:running; 3],
   network: Network,
   crashes: Crashes? = none,
+  planned_crashes: Set<(Site, CrashPoint)> = Set(),  // each stays until it happens
   rng: random.Rng,
   arrivals: Map<Int, List<PacketId>> = Map(),  // by tick
   events: List<(Int, Event)> = [],  // those that the caller hasn't been told of, with their ticks
@@ -96,7 +97,7 @@ pub fn Simulation.run(edit self, command: Command, observe: fn(Int, Event)) {
     }
     :crash_before(site, point) => {
       @refuse_if_down(site)
-      @statuses[Int(site)] = :doomed(point)
+      @planned_crashes.add((site, point))
     }
     :restart(site) => {
       if @is_up(site) { fail Refusal.running(site) }
@@ -210,16 +211,23 @@ fn Simulation.save_arrivals(edit self, site: Site, slot: Slot) {
 fn Simulation.maybe_crash(edit self, site: Site, point: CrashPoint) -> Bool {
   claim if result { @statuses[Int(site)] is :down(_) } else { @statuses == old @statuses }
 
-  until: Int? = match @statuses[Int(site)] {
-    :doomed(planned) if planned == point => none
-    :running if @crashes is some(crashes) and happens(crashes.chance, edit @rng) =>
-      @now + crashes.downtime.draw(edit @rng)
-    else => return false
+  until: Int? = if @planned_crashes.swap_remove((site, point)) {
+    none
+  } else if @awaits_planned_crash(site) {
+    return false
+  } else if @crashes is some(crashes) and happens(crashes.chance, edit @rng) {
+    @now + crashes.downtime.draw(edit @rng)
+  } else {
+    return false
   }
 
   @crash(site, point)
   @statuses[Int(site)] = :down(until)
   true
+}
+
+fn Simulation.awaits_planned_crash(self, site: Site) -> Bool {
+  @planned_crashes.any(((planned, _)) => planned == site)
 }
 
 fn Simulation.crash(edit self, site: Site, point: CrashPoint?) {
