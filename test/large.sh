@@ -21,8 +21,9 @@ make_script() {
 }
 
 # Plays standard input, and expects each snapshot that wasn't refused to hold the opening stock.
+# No run should take more than a few seconds.
 expect_counted() {
-  "$PROGRAM" > out
+  timeout 60 "$PROGRAM" > out || { echo "it exited with $?, where 124 means too slow"; exit 1; }
   awk -v least="$1" '
     function liters() { n = $(NF - 1); gsub(",", "", n); return n + 0 }
     /INCOMPLETE/ { print; failed = 1 }
@@ -39,6 +40,14 @@ make_script 1000000 100 'loss 20%\nrepeats 10%\ndelays 1..5\ncrashes 1% for 1..1
 
 echo "a long outage, with a backlog behind it"
 make_script 200000 20000 'cut mill farm' 'wait 1000000\nmend mill farm' | expect_counted 10
+
+echo "a part with much oil in transit, resent to a site that's down for a long time"
+awk 'BEGIN {
+  print "tank mill.press 15000000\ntank farm.north 0"
+  for (i = 0; i < 200000; i++) print "send mill.press farm.north 1"
+  print "cut mill farm\nsnapshot bottler\nwait 3\ncrash bottler\nmend mill farm"
+  print "wait 1000000\nrestart bottler\nwait 100"
+}' | expect_counted 1
 
 echo "100,000 snapshots that all overlap"
 awk 'BEGIN {
