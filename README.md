@@ -109,4 +109,4 @@ The compiler also checks that playing a script uses no real clock and no luck bu
 - All that's printed, including that each figure stands beside the right tank's name. The reports of
   random scripts are compared with what a bookkeeper works out by name (src/bookkeeper.tests).
 - Reading scripts and options, and that a seed replays its run.
-- Large runs: a million transfers with nearly 10,000 snapshots take about 2 s and 500 MB.
+- Large runs: a million transfers with nearly 10,000 snapshots take about 2 s and 300 MB.

@@ -225,7 +225,7 @@ fn Ledger.close_cut(edit self, id: SnapshotId, slot: Slot) {
 
   part = @recordings[id]
   if part.is_finished() and id.starter != @site {
-    @links[@site.slot_of(id.starter)].log_sent(:part(id, part))
+    @links[@site.slot_of(id.starter)].log_sent(:part(id, Frozen.of(part)))
   }
 
   prove every side: Slot {

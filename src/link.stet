@@ -6,7 +6,8 @@
 import ./snapshot { Closing, Cut, Part, SnapshotId }
 import ./stock { Tank, Transfer }
 
-pub type Message = transfer(Transfer) | marker(SnapshotId) | part(SnapshotId, Part)
+// A part can be large, so all the copies of its message share it.
+pub type Message = transfer(Transfer) | marker(SnapshotId) | part(SnapshotId, Frozen<Part>)
 
 pub type Link {
   pub readonly sent: List<Message> = [],

@@ -46,7 +46,7 @@ test "a plan picks out just its kind of packet, going just its way" {
   payloads: List<(Kind, Payload)> = [
     (:transfer, :message(0, :transfer(oil(:mill, :farm, 1)))),
     (:marker, :message(0, :marker(id))),
-    (:part, :message(0, :part(id, Part { levels: [], cuts: [cut, cut] }))),
+    (:part, :message(0, :part(id, Frozen.of(Part { levels: [], cuts: [cut, cut] })))),
     (:ack, :ack(0)),
   ]
 
