@@ -27,9 +27,11 @@
 - An incomplete snapshot names the missing sites, and lists the parts that have come with no sum.
   A site's part isn't finished until it has both markers, so even the starter's can be missing.
 - A snapshot is never abandoned. It's read from its starter's ledger, even while that site is down.
-- A lost message holds up later ones on its link, transfers included, until it's resent. That
-  happens after twice the longest of the `delays` and 8 ticks more, or at once after a restart. So
-  a message that `delay` holds back for longer is overtaken by its own resent copy.
+- A lost message holds up later ones on its link, transfers included, until it's resent. A site
+  resends all that's unacknowledged on a link after twice the longest of the `delays` and 8 ticks
+  more, or at once after a restart. The link has one timer, which starts with the oldest of those
+  messages, and starts again at each resend or new acknowledgment. So a message that `delay` holds
+  back for long is overtaken by its own resent copy.
 - At most 64 messages on a link await acknowledgment. The rest wait at the sender.
 - `send` and `snapshot` are saved at once, and their packets leave as the next `wait` begins. The
   run ends where the script does, with no extra time to finish.

@@ -33,7 +33,7 @@ No wrong total or tank figure turned up.
    50,000 transfers it took 50 s.
 3. **NOTES.md gives the wrong time for a resend.** With `delays 5`, send a transfer, wait a tick, and
    send another that's lost. By NOTES.md it's resent at tick 19, and it was at 27. That's a fair time,
-   18 ticks after the first one was acknowledged, so it's the note that's wrong.
+   counted from when the first one was acknowledged, so it's the note that's wrong.
 
 ### For the owner to decide
 - **Should `delay` be able to make a marker very late?** It holds back one packet, and the sender

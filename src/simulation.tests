@@ -130,6 +130,23 @@ test "a lost message is resent after twice the longest delay and 8 ticks more" {
   expect ticks == [7, 25, 43]
 }
 
+test "that time starts again when an earlier message is acknowledged" {
+  var firm = small_firm(), ticks = List<Int>()
+  _ = firm.play([
+    :network(:delay(Span { shortest: 5, longest: 5 })),
+    :send(oil(:mill, :farm, 1)),
+    :wait(1),
+    :network(:plan(mill_to_farm, :lose)),
+    :send(oil(:mill, :farm, 2)),
+  ])
+  firm.run(:wait(100), (tick, event) => if event is :sent(packet, _) and packet.from == :mill {
+    ticks.push(tick)
+  })
+
+  // The acknowledgment comes at tick 10, which is the first of the 18.
+  expect ticks == [1, 27]
+}
+
 test "a message that's held back for longer is overtaken by its resent copy" {
   var firm = small_firm()
   _ = firm.play([:network(:plan(mill_to_farm, :delay(30))), :send(oil(:mill, :farm, 1)), :wait(11)])
