@@ -36,11 +36,13 @@ pub type Cluster {
   }
 
   // Only `send` ships oil. No snapshot, packet or crash adds a transfer, or takes one back.
-  claim every method except [send] {
-    every site: Site {
-      @nodes[Int(site)].ledger.has_shipped_as((old @nodes)[Int(site)].ledger)
-    }
+  claim every method except [send] { @has_shipped_as(old self) }
+
+pub spec fn Cluster.has_shipped_as(self, before: Cluster) -> Bool {
+  every site: Site {
+    @nodes[Int(site)].ledger.has_shipped_as(before.nodes[Int(site)].ledger)
   }
+}
 
 spec fn link_of(nodes: [Node; 3], site: Site, peer: Site) -> Link {
   nodes[Int(site)].ledger.links[slot_for(site, peer)]

@@ -57,6 +57,9 @@ pub type Simulation {
     if @statuses[Int(site)] is :down(_) { @cluster.node(site).remembers_nothing() }
   }
 
+  // Nothing that happens as time passes ships oil, or takes a transfer back.
+  claim every method except [run, send] { @cluster.has_shipped_as(old @cluster) }
+
 pub fn Simulation.new(take cluster: Cluster, seed: Int) -> Simulation {
   Simulation { cluster, network: Network.new(), rng: random.new(seed) }
 }
@@ -79,6 +82,19 @@ pub fn Simulation.run(edit self, command: Command, observe: fn(Int, Event)) {
 
   // Any site that's running can start a snapshot.
   claim if command is :snapshot(site) { fails == ((old @statuses)[Int(site)] is :down(_)) }
+
+  // That site then records, and the snapshot is listed. Nothing else changes the list.
+  claim if command is :snapshot(site) and succeeds {
+    @started.last() is some(id)
+      and @started == old @started + [id]
+      and id.starter == site
+      and @cluster.has_recorded(site, id)
+  } else {
+    @started == old @started
+  }
+
+  // No other command ships oil.
+  claim if command is not :send(_) { @cluster.has_shipped_as(old @cluster) }
 
   claim if fails { identical(self, old self) }
 
