@@ -6,6 +6,7 @@
 - **Who neighbors whom?** There are exactly three sites, and each is a neighbor of the other two.
 - **Where does the bookkeeper read a snapshot?** At the site that started it. The other two send
   their parts there over the same unreliable network, and a part that's still on its way is missing.
+- REVIEWS.md puts five more choices to the owner, such as how late `delay` can make a marker.
 
 ## Rules that must always hold
 1. A finished snapshot counts each liter exactly once, in a tank or in transit.

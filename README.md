@@ -45,7 +45,7 @@ passes only in `wait`. The network is perfect until the script says otherwise.
 | `crashes 5% for 5..20` | From now on, a site that's about to save a message or send to a neighbor has that chance of crashing, and restarts after that long |
 | `lose KIND mill farm` | Loses the next `transfer`, `marker`, `part` or `ack` from the mill to the farm |
 | `repeat KIND mill farm` | Delivers it twice |
-| `delay KIND mill farm 6` | Makes it take 6 ticks |
+| `delay KIND mill farm 6` | Makes it take 6 ticks. After a long delay, a resent copy gets there first |
 | `cut mill farm`, `mend mill farm` | Loses all that they send each other, or stops doing so |
 | `crash mill`, `restart mill` | Crashes a site, which stays down until it's restarted |
 | `crash mill before saving` | The same, when it next has a message to save. Or `before sending` |
@@ -87,15 +87,18 @@ These hold for every order in which packets are delivered, lost or repeated and 
 **The simulation**
 - A `send` is refused only if the sending site is down or its tank holds too little, whatever is
   being counted and whether or not the other site is down. A `snapshot` is refused only at a site
-  that's down. A command that's refused changes nothing.
+  that's down, and otherwise that site records its tanks. A refused command changes nothing.
 - A site that's down has no memory, whether it crashed by the script or by chance. Losing its memory
   leaves its ledger as it was.
+- Making a tick's packets for a neighbor takes a bounded amount of work, however long the backlog
+  and however large a part is. The speed of the rest is only tested.
 
-**Where the proofs stop.** They begin at a command that has been read, and end at a snapshot's
-figures, in which tanks are numbered and not named. They don't say that a message ever arrives, or
-that the program can't stop on a failed check. It checks as it runs that a snapshot's name isn't
-reused, that no neighbor sends its marker twice, that a packet is in flight when it's delivered,
-lost or repeated, and that tank numbers, acknowledgments and sums are in range.
+**Where the proofs stop.** They begin once the sites have their opening stock and a command has been
+read. They end at one snapshot's figures, in which tanks are numbered and not named. They don't say
+that a message ever arrives, or that the program can't stop on a failed check. It checks as it runs
+that a snapshot's name isn't reused, that no neighbor sends its marker twice, that a packet is in
+flight when it's delivered, lost or repeated, and that tank numbers, acknowledgments and sums are in
+range.
 
 The compiler also checks that playing a script uses no real clock and no luck but the seed's.
 
@@ -103,10 +106,12 @@ The compiler also checks that playing a script uses no real clock and no luck bu
 - Once the sites are running and packets get through, every message is resent until it's saved. So
   every transfer arrives and every snapshot finishes. An auditor who sees every site at once checks
   this, and each snapshot too (src/auditor.tests).
-- The clock and the faults: when packets arrive and are resent, when sites crash and restart, and
-  that a site does nothing while it's down. A watcher checks random scripts' events
-  (src/watcher.tests), and examples check the rates and times.
-- All that's printed, including that each figure stands beside the right tank's name. The reports of
-  random scripts are compared with what a bookkeeper works out by name (src/bookkeeper.tests).
-- Reading scripts and options, and that a seed replays its run.
+- The clock and the faults: when packets arrive and are resent, when sites crash and restart, that
+  no planned crash is skipped, and that a site does nothing while it's down. A watcher checks random
+  scripts' events (src/watcher.tests), and examples check the rates and times.
+- All that's printed, including that every snapshot is shown, and that each figure stands beside the
+  right tank's name. The reports of random scripts are compared with what a bookkeeper works out by
+  name (src/bookkeeper.tests).
+- Reading scripts and options, giving each site the script's opening stock, and that a seed replays
+  its run.
 - Large runs: a million transfers with nearly 10,000 snapshots take about 2 s and 300 MB.

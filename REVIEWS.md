@@ -13,7 +13,7 @@ Tried, through the built program:
 
 No wrong total or tank figure turned up.
 
-### Bugs
+### Bugs, all since fixed
 1. **A planned crash can silently never happen.** README.md says that a site crashes when it next
    has something to send, so the farm should crash at tick 0 here. It sent its oil and stayed up, and
    no line was refused. So a script can seem to survive a crash that it never had.
@@ -34,6 +34,11 @@ No wrong total or tank figure turned up.
 3. **NOTES.md gives the wrong time for a resend.** With `delays 5`, send a transfer, wait a tick, and
    send another that's lost. By NOTES.md it's resent at tick 19, and it was at 27. That's a fair time,
    counted from when the first one was acknowledged, so it's the note that's wrong.
+
+### Claims
+No claim stopped the simulation from shipping oil that nobody ordered, or from leaving a snapshot off
+its list. Both are now proved. README.md now also says that handing the sites their opening stock,
+and showing every snapshot, are only tested.
 
 ### For the owner to decide
 - **Should `delay` be able to make a marker very late?** It holds back one packet, and the sender
