@@ -109,6 +109,7 @@ pub fn Simulation.run(edit self, command: Command, observe: fn(Int, Event)) {
     :crashes(crashes) => @crashes = crashes
     :crash(site) => {
       if @is_up(site) { @crash(site, none) }
+      prove @cluster.node(site).remembers_nothing()  // This spares the prover a long search.
       @statuses[Int(site)] = :down(none)
     }
     :crash_before(site, point) => {
