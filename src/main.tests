@@ -160,6 +160,39 @@ test "a script that can't be read plays nothing" with scenarios {
   })
 }
 
+test "a comment ends at a lone carriage return" with scenarios {
+  input = "tank mill.press 900\ntank farm.north 0\n# the morning load\r"
+    + "send mill.press farm.north 100\nsnapshot mill\nwait 10\n"
+  with_tool(() => expect_output(input, """
+    == At the end, tick 10: 1 of 1 snapshot complete
+    snapshot mill-1: complete
+      mill.press  800 L
+      farm.north  100 L
+      total       900 L
+    """))
+}
+
+test "refusals and mistakes count LF, CR LF and CR as one line end each" with scenarios {
+  with_tool(() => {
+    scenarios.write_file(
+      "count.oil",
+      "# a count\rtank mill.press 900\r\ntank farm.north 0\r\r"
+        + "send mill.press farm.north 901\rsnapshot farm\rwait 10\r",
+    )
+    expected = """
+      line 5 is refused: mill.press holds only 900 L
+      == At the end, tick 10: 1 of 1 snapshot complete
+      snapshot farm-1: complete
+        mill.press  900 L
+        farm.north    0 L
+        total       900 L
+      """
+    expect run_command("count.oil") == CommandResult { stdout: "{expected}\n" }
+    expect run_command("", input: "tank mill.press 900\r\n# next\rsnapshot shop\n")
+      == refused(`line 3: expected mill, farm or bottler, but found "shop"`)
+  })
+}
+
 test "a damaged script is played or refused, and never crashes the tool" (
   position: u16,
   new_byte: u8?,
