@@ -68,3 +68,16 @@ fn random_tank(site: Site, edit rng: random.Rng) -> Text {
   own = tanks.filter(((name, _)) => name.starts_with(site.name))
   own[rng.below(own.size)].0
 }
+
+pub table LineEnd | text: Str {
+  lf              | "\n"
+  cr_lf           | "\r\n"
+  cr              | "\r"
+}
+
+// Adds a line to a script. An LF straight after a CR would be part of that line end, so a blank
+// line is given a space there.
+pub fn add_line(edit text: Text, line: Str, end: LineEnd) {
+  if text.ends_with("\r") and line.is_empty() and end is :lf { text.add(" ") }
+  text.add("{line}{end.text}")
+}

@@ -1,7 +1,8 @@
 // These tests run the real main on a simulated machine.
+import random
 import server/scenarios { CommandResult, run_command }
 import ./bookkeeper
-import ./helpers { random_script }
+import ./helpers { LineEnd, add_line, random_script }
 
 const late_marker: [u8] = embed "../examples/late-marker.oil"
 const crash: [u8] = embed "../examples/crash.oil"
@@ -191,6 +192,17 @@ test "refusals and mistakes count LF, CR LF and CR as one line end each" with sc
     expect run_command("", input: "tank mill.press 900\r\n# next\rsnapshot shop\n")
       == refused(`line 3: expected mill, farm or bottler, but found "shop"`)
   })
+}
+
+test "a script plays the same whichever line ends it uses" (seed: Int) with scenarios {
+  plain = random_script(seed)
+  var rng = random.new(seed), mixed = ""
+  for line in plain.lines() {
+    comment = ["", " # a remark"][rng.below(2)]
+    add_line(edit mixed, "{line}{comment}", LineEnd.all[rng.below(3)])
+  }
+
+  with_tool(() => expect run_command("", input: mixed) == run_command("", input: plain))
 }
 
 test "a damaged script is played or refused, and never crashes the tool" (

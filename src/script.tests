@@ -1,4 +1,4 @@
-import ./helpers { oil }
+import ./helpers { LineEnd, add_line, oil }
 
 const tanks = "tank mill.press 900\ntank farm.north 0\ntank mill.spare 5\n"
 
@@ -20,6 +20,37 @@ test "tanks, a seed, comments and blank lines" {
   expect script.seed == -7 and script.steps == [Step { line_number: 8, action: :show }]
   expect script.opening(:mill) == [900, 5] and script.opening(:bottler).is_empty()
   expect script.name_of(Tank { site: :farm, index: 1 }) == "farm.depósito"
+}
+
+type Line = blank | comment(Text) | wait(Ticks) | wait_with_comment(Ticks, Text)
+
+// A comment may hold anything but a line end.
+fn Line.text(self) -> Text {
+  written = match self {
+    :blank => ""
+    :comment(remark) => "#{remark}"
+    :wait(ticks) => "wait {ticks}"
+    :wait_with_comment(ticks, remark) => "wait {ticks} #{remark}"
+  }
+
+  written.replace("\r", "").replace("\n", "")
+}
+
+test "every line is read, under its own number, however the lines end" (
+  lines: List<(Line, LineEnd)>,
+  has_byte_order_mark: Bool,
+) {
+  var text: Text = if has_byte_order_mark { "\u{feff}" } else { "" }
+  var steps = List<Step>()
+  for index, (line, end) in lines {
+    add_line(edit text, line.text(), end)
+    if line is :wait(ticks) | :wait_with_comment(ticks, _) {
+      steps.push(Step { line_number: index + 1, action: :command(:wait(ticks)) })
+    }
+  }
+
+  expect parse(text).steps == steps
+  expect mistake("{text}wait") == "{lines.size + 1}: expected wait TICKS"
 }
 
 test "each command" {
