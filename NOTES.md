@@ -18,12 +18,14 @@
 6. Once the sites are running and messages get through, every transfer arrives and every snapshot
    finishes.
 7. The same script and seed always give the same run.
+8. A script plays the same whichever line ends it uses.
 
 ## Other rules that a user would notice
 - A command that can't be carried out prints a line saying that it's refused, and the run goes on:
   a transfer from a tank that holds too little, a `send`, `snapshot` or `crash … before` at a site
   that's down, or a `restart` of one that's running. A transfer to a site that's down waits for it.
 - A script with a mistake in any line plays nothing. The opening stock has to fit in 63 bits.
+- Line numbers in mistakes and refusals count CR LF as one line end, as they do LF and a lone CR.
 - Tanks have no capacity, a site may have none, and a transfer of 0 liters is allowed.
 - An incomplete snapshot names the missing sites, and lists the parts that have come with no sum.
   A site's part isn't finished until it has both markers, so even the starter's can be missing.

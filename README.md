@@ -28,9 +28,10 @@ With no file, it reads standard input. The same script and seed replay the same 
 option.
 
 ## Scripts
-A script has a command on each line, and `#` starts a comment. A SITE is `mill`, `farm` or
-`bottler`. Oil is in whole liters. Time is in ticks, from 1 to 1,000,000 in any one command, and
-passes only in `wait`. The network is perfect until the script says otherwise.
+A script has a command on each line, and `#` starts a comment. A line ends at LF, CR LF or a lone CR,
+in any mix. A SITE is `mill`, `farm` or `bottler`. Oil is in whole liters. Time is in ticks, from 1
+to 1,000,000 in any one command, and passes only in `wait`. The network is perfect until the script
+says otherwise.
 
 | Line | What it does |
 |-|-|
@@ -112,6 +113,6 @@ The compiler also checks that playing a script uses no real clock and no luck bu
 - All that's printed, including that every snapshot is shown, and that each figure stands beside the
   right tank's name. The reports of random scripts are compared with what a bookkeeper works out by
   name (src/bookkeeper.tests).
-- Reading scripts and options, giving each site the script's opening stock, and that a seed replays
-  its run.
+- Reading scripts and options, whatever the line ends, giving each site the script's opening stock,
+  and that a seed replays its run.
 - Large runs: a million transfers with nearly 10,000 snapshots take about 2 s and 300 MB.

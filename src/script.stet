@@ -20,7 +20,7 @@ type Mistake { reason: Text }
 
 pub fn parse(text: Str) -> Script {
   var script = Script {}
-  for index, line in text.lines() {
+  for index, line in split_lines(text) {
     (content, _comment) = line.cut('#')
     script.read_line(index + 1, content.words().list()) catch mistake {
       fail BadLine { number: index + 1, reason: mistake.reason }
@@ -29,6 +29,9 @@ pub fn parse(text: Str) -> Script {
 
   script
 }
+
+// A line ends at LF, CR LF or a lone CR. `lines` knows only the first two.
+fn split_lines(text: Str) -> List<Str> { text.lines().flat_map(line => line.split('\r').list()) }
 
 pub fn Script.opening(self, site: Site) -> [Liters] { @openings[Int(site)] }
 
