@@ -1,24 +1,29 @@
 # Notes
 
-## Open questions about the spec
-- **Is oil pressed, bottled or sold during a run?** The spec speaks only of transfers, so here oil
-  neither enters nor leaves, and every finished snapshot equals the opening stock.
-- **Who neighbors whom?** There are exactly three sites, and each is a neighbor of the other two.
-- **Where does the bookkeeper read a snapshot?** At the site that started it. The other two send
-  their parts there over the same unreliable network, and a part that's still on its way is missing.
-- REVIEWS.md puts five more choices to the owner, such as how late `delay` can make a marker.
+## The owner's decisions
+No question about the spec is open.
+- There are exactly three sites, and each is a neighbor of the other two.
+- A snapshot's figures are read at the site that started it. The other two send their parts there
+  over the same unreliable network, and a part that's still on its way is missing.
+- For now, no oil enters or leaves, so every finished snapshot equals the opening stock.
+- `delay` holds back one packet, and not its resent copies.
+- A transfer may queue behind markers.
+- Tank names are compared exactly, even if they look alike.
 
 ## Rules that must always hold
 1. A finished snapshot counts each liter exactly once, in a tank or in transit.
 2. Oil is on the right side of the count, however late or early a marker comes: a transfer is in
    transit just if it left before its sender recorded, and arrived after its receiver recorded.
 3. A snapshot that's missing a site's part is shown as incomplete, and never has a total.
+   Showing it changes nothing in the run.
 4. No lost, delayed or repeated message, and no crash, loses oil or delivers it twice.
 5. Counting never stops work: a site that's running sends any oil that its tank holds.
 6. Once the sites are running and messages get through, every transfer arrives and every snapshot
    finishes.
 7. The same script and seed always give the same run.
 8. A script plays the same whichever line ends it uses.
+9. Each site that's missing from a snapshot has exactly one line that says why, and what it says is
+   true at that moment. A complete snapshot has none.
 
 ## Other rules that a user would notice
 - A command that can't be carried out prints a line saying that it's refused, and the run goes on:
@@ -29,7 +34,14 @@
 - Tanks have no capacity, a site may have none, and a transfer of 0 liters is allowed.
 - An incomplete snapshot names the missing sites, and lists the parts that have come with no sum.
   A site's part isn't finished until it has both markers, so even the starter's can be missing.
-- A snapshot is never abandoned. It's read from its starter's ledger, even while that site is down.
+- The lines that say why come directly under the heading, in the order mill, farm, bottler, and don't
+  affect the width of the rows. A site has not recorded, or awaits each neighbor whose marker it
+  hasn't saved, or has finished though its part has not reached the starter. A marker or part that
+  came early and is only held hasn't come yet.
+- Those lines say how all three sites stand now, with ` (down)` after each name of a site that's
+  down for any reason. Figures come only from the parts that the starter has.
+- A snapshot is never abandoned. Its figures are read from its starter's ledger, even while that
+  site is down.
 - A lost message holds up later ones on its link, transfers included, until it's resent. A site
   resends all that's unacknowledged on a link after twice the longest of the `delays` and 8 ticks
   more, or at once after a restart. The link has one timer, which starts with the oldest of those

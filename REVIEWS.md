@@ -41,6 +41,7 @@ its list. Both are now proved. README.md now also says that handing the sites th
 and showing every snapshot, are only tested.
 
 ### For the owner to decide
+All have since been decided, and NOTES.md has the answers.
 - **Should `delay` be able to make a marker very late?** It holds back one packet, and the sender
   resends. After `delay marker mill farm 50`, the farm has the marker at tick 11, and only `--trace`
   shows why. To be later takes a `cut`, or a `delay` for each copy. It could hold the copies too.
