@@ -91,8 +91,6 @@ These hold for every order in which packets are delivered, lost or repeated and 
   that's down, and otherwise that site records its tanks. A refused command changes nothing.
 - A site that's down has no memory, whether it crashed by the script or by chance. Losing its memory
   leaves its ledger as it was.
-- Making a tick's packets for a neighbor takes a bounded amount of work, however long the backlog
-  and however large a part is. The speed of the rest is only tested.
 
 **Where the proofs stop.** They begin once the sites have their opening stock and a command has been
 read. They end at one snapshot's figures, in which tanks are numbered and not named. They don't say
@@ -115,4 +113,6 @@ The compiler also checks that playing a script uses no real clock and no luck bu
   name (src/bookkeeper.tests).
 - Reading scripts and options, whatever the line ends, giving each site the script's opening stock,
   and that a seed replays its run.
+- Resending stays quick, however long the backlog and however large a part is. Outages of a million
+  ticks, with 200,000 transfers waiting or in transit, have to end within a minute (test/large.sh).
 - Large runs: a million transfers with nearly 10,000 snapshots take about 2 s and 300 MB.

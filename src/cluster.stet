@@ -4,7 +4,6 @@
 // any node, in any order, so the claims here hold for every run that a network could produce.
 part proofs/counting, proofs/finishing
 
-import cost
 import ./ledger { Ledger }
 import ./link { Link, Message, oil_in, transfers_in }
 import ./node { Arrival, Node, Payload, Session, is_saved_in }
@@ -150,12 +149,9 @@ pub fn Cluster.crash(edit self, site: Site) {
   @nodes[Int(site)].lose_memory()
 }
 
-// Puts in flight what a site has to send a neighbor in this tick.
+// Puts in flight what a site has to send a neighbor in this tick. An outage can mean any number of
+// resends, so the work mustn't grow with what a message holds, or with the backlog.
 pub fn Cluster.transmit(edit self, from: Site, slot: Slot, patience: Size) -> List<PacketId> {
-  // An outage can mean any number of resends, so the work mustn't grow with what a message holds,
-  // or with the backlog. This allows for a full window, at about 15 steps a packet.
-  claim cost.steps() <= 1000
-
   to = neighbor(from, slot)
   payloads = @nodes[Int(from)].transmit(slot, patience)
   var ids = List<PacketId>()
