@@ -7,7 +7,7 @@ part proofs/counting, proofs/finishing
 import ./ledger { Ledger }
 import ./link { Link, Message, oil_in, transfers_in }
 import ./node { Arrival, Node, Payload, Session, is_saved_in }
-import ./snapshot { Part, Snapshot, SnapshotId }
+import ./snapshot { Part, Progress, Snapshot, SnapshotId }
 import ./stock { Liters, Site, Slot, Tank, Transfer, neighbor }
 
 pub data Packet { from: Site, to: Site, payload: Payload } where from != to
@@ -262,6 +262,11 @@ pub fn Cluster.snapshot(self, id: SnapshotId) -> Snapshot {
   }
 
   snapshot
+}
+
+// How a site stands with a snapshot now, which the starter may not know.
+pub fn Cluster.progress(self, site: Site, id: SnapshotId) -> Progress {
+  @nodes[Int(site)].ledger.progress(id)
 }
 
 pub spec fn Cluster.has_recorded(self, site: Site, id: SnapshotId) -> Bool {

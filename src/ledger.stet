@@ -7,7 +7,7 @@
 part proofs/recordings
 
 import ./link { Link, Message, transfers_in }
-import ./snapshot { Cut, Part, Snapshot, SnapshotId }
+import ./snapshot { Cut, Part, Progress, Snapshot, SnapshotId }
 import ./stock { Liters, Site, Slot, Tank, Transfer, neighbor }
 
 pub type Ledger {
@@ -240,6 +240,15 @@ fn Ledger.close_cut(edit self, id: SnapshotId, slot: Slot) {
   } by {
     part_stays_true(old self, @links, other, own)
   }
+}
+
+pub fn Ledger.progress(self, id: SnapshotId) -> Progress {
+  own = @recordings.get(id) else return :not_recorded
+  if own.is_finished() { return :finished }
+
+  :awaiting(
+    Site.all.filter(peer => peer != @site and own.cuts[@site.slot_of(peer)].closing is none)
+  )
 }
 
 // What this site has of a snapshot so far. Only the site that started it gets the others' parts.

@@ -33,6 +33,12 @@ pub fn Part.liters(self) -> Int {
     + @cuts[1].in_transit().sum(transfer => transfer.liters)
 }
 
+// How far a site has got with its own part.
+pub type Progress =
+  | not_recorded
+  | awaiting(List<Site>)  // the neighbors whose markers it hasn't saved
+  | finished
+
 // The finished parts that have reached the site that started the snapshot.
 pub data Snapshot { id: SnapshotId, mill: Part?, farm: Part?, bottler: Part? }
 
