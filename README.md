@@ -27,6 +27,17 @@ With no file, it reads standard input. The same script and seed replay the same 
 0 when the script was played, even if a snapshot is incomplete, and with 2 for a wrong script or
 option.
 
+## When a snapshot is incomplete
+It has no total, and says whom to chase. With the bottler down from the start, it's
+
+    snapshot farm-1: INCOMPLETE, no part from mill, farm, bottler
+      mill awaits a marker from bottler (down)
+      farm awaits a marker from bottler (down)
+      bottler (down) has not recorded
+
+A site that has both markers "has finished, but its part has not reached" the starter. These lines
+say how all three sites stand now. Any figures below them are from the parts that the starter has.
+
 ## Scripts
 A script has a command on each line, and `#` starts a comment. A line ends at LF, CR LF or a lone CR,
 in any mix. A SITE is `mill`, `farm` or `bottler`. Oil is in whole liters. Time is in ticks, from 1

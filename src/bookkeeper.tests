@@ -8,15 +8,16 @@ const sites: List<Text> = ["mill", "farm", "bottler"]
 data Shipment { source: Text, target: Text, left: Int, arrived: Int? }
 
 data Count {
-  recorded: Map<Text, Int> = Map(),  // when each site did
-  markers: Int = 0,                  // how many its starter has saved
-  parts: Set<Text> = Set(),          // the sites whose parts its starter has
+  recorded: Map<Text, Int> = Map(),    // when each site did
+  markers: Set<(Text, Text)> = Set(),  // those that are saved, by receiver and sender
+  parts: Set<Text> = Set(),            // the sites whose parts its starter has
 }
 
 type Books {
   script: List<Text>,
   shipments: Map<Int, Shipment> = Map(),  // by liters, which is also the line in the script
   counts: Map<Text, Count> = Map(),
+  down: Set<Text> = Set(),
 }
 
 // The lines that a `random_script` should print without --trace, with single spaces.
@@ -50,16 +51,23 @@ fn Books.enter(edit self, time: Int, words: [Str]) {
       expect not count.recorded.has(site)
       count.recorded[site] = time
     }
-    [site, "saves", "marker", name, "from", _] if name.starts_with(site) => {
-      @counts[name].markers += 1
-      if @counts[name].markers == 2 { @counts[name].parts.add(site) }
+    [site, "saves", "marker", name, "from", sender] => {
+      edit count = @counts[name]
+      count.markers.add((site, sender))
+      if name.starts_with(site) and count.awaited_by(site).is_empty() { count.parts.add(site) }
     }
     [site, "saves", "part", "of", name, "from", sender] => {
       expect name.starts_with(site)
       @counts[name].parts.add(sender)
     }
+    [site, "crashes", ..] => @down.add(site)
+    [site, "restarts", ..] => expect @down.swap_remove(site)
     else => {}
   }
+}
+
+fn Count.awaited_by(self, site: Str) -> List<Text> {
+  sites.filter(sender => sender != site and not @markers.has((site, sender)))
 }
 
 fn Books.report(self, heading: Str) -> List<Text> {
@@ -81,10 +89,22 @@ fn Books.report(self, heading: Str) -> List<Text> {
     }
 
     lines.push("snapshot {name}: {status}")
+    lines += missing.map(site => @reason(count, site, starter: name.cut('-').0))
     lines += rows.map(((label, liters)) => "{label} {liters.with_commas()} L")
   }
 
   lines
+}
+
+fn Books.reason(self, count: Count, site: Str, starter: Str) -> Text {
+  reason = match count.awaited_by(site) {
+    _ if not count.recorded.has(site) => "{site} has not recorded"
+    [only] => "{site} awaits a marker from {only}"
+    [first, second] => "{site} awaits a marker from {first} and from {second}"
+    else => "{site} has finished, but its part has not reached {starter}"
+  }
+
+  reason.words().map(word => if @down.has(word) { "{word} (down)" } else { "{word}" }).join(" ")
 }
 
 fn Books.rows(self, count: Count) -> List<(Text, Int)> {

@@ -54,7 +54,7 @@ fn print_snapshots(plan: Script, firm: Simulation, when: Str) {
   started = snapshots.size.with_noun("snapshot", "snapshots")
   Console.print("== {when}: {complete.with_commas()} of {started} complete")
   for snapshot in snapshots {
-    Console.print(report.snapshot_text(plan, snapshot).trim_end())
+    Console.print(report.snapshot_text(plan, firm, snapshot).trim_end())
   }
 }
 

@@ -1,7 +1,7 @@
 // What the bookkeeper reads.
 import unicode
 import ./script { Script }
-import ./simulation { Refusal }
+import ./simulation { Refusal, Simulation }
 import ./snapshot { Snapshot, SnapshotId }
 import ./stock { Site, Tank, Transfer }
 
@@ -13,8 +13,9 @@ pub fn route_text(script: Script, transfer: Transfer) -> Text {
   "{script.name_of(transfer.source)} -> {script.name_of(transfer.target)}"
 }
 
-// A heading, and a row for each tank and transfer in the parts that have come.
-pub fn snapshot_text(script: Script, snapshot: Snapshot) -> Text {
+// A heading, a line for each missing site, and a row for each tank and transfer in the parts that
+// have come.
+pub fn snapshot_text(script: Script, firm: Simulation, snapshot: Snapshot) -> Text {
   var rows = List<List<Text>>(), in_transit = List<Transfer>()
   for site in Site.all {
     part = snapshot.part(site) else continue
@@ -36,7 +37,24 @@ pub fn snapshot_text(script: Script, snapshot: Snapshot) -> Text {
     status = "INCOMPLETE, no part from {snapshot.missing().map(site => site.name).join(", ")}"
   }
 
-  "snapshot {snapshot_name(snapshot.id)}: {status}\n" + unicode.format_table(rows, [:left, :right])
+  var text = "snapshot {snapshot_name(snapshot.id)}: {status}\n"
+  for site in snapshot.missing() { text.add("  {holdup_text(firm, snapshot.id, site)}\n") }
+  text + unicode.format_table(rows, [:left, :right])
+}
+
+// Why the starter has no part from this site.
+fn holdup_text(firm: Simulation, id: SnapshotId, site: Site) -> Text {
+  name = site_text(firm, site)
+  match firm.cluster.progress(site, id) {
+    :not_recorded => "{name} has not recorded"
+    :awaiting(peers) =>
+      "{name} awaits a marker from {peers.map(peer => site_text(firm, peer)).join(" and from ")}"
+    :finished => "{name} has finished, but its part has not reached {site_text(firm, id.starter)}"
+  }
+}
+
+fn site_text(firm: Simulation, site: Site) -> Text {
+  if firm.is_up(site) { site.name } else { "{site.name} (down)" }
 }
 
 pub fn refusal_text(script: Script, refusal: Refusal) -> Text {

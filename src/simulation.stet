@@ -132,7 +132,7 @@ fn Simulation.report_events(edit self, observe: fn(Int, Event)) {
   @events.clear()
 }
 
-fn Simulation.is_up(self, site: Site) -> Bool { @statuses[Int(site)] is not :down(_) }
+pub fn Simulation.is_up(self, site: Site) -> Bool { @statuses[Int(site)] is not :down(_) }
 
 fn Simulation.refuse_if_down(self, site: Site) {
   if not @is_up(site) { fail Refusal.down(site) }
