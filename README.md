@@ -119,9 +119,10 @@ The compiler also checks that playing a script uses no real clock and no luck bu
 - The clock and the faults: when packets arrive and are resent, when sites crash and restart, that
   no planned crash is skipped, and that a site does nothing while it's down. A watcher checks random
   scripts' events (src/watcher.tests), and examples check the rates and times.
-- All that's printed, including that every snapshot is shown, and that each figure stands beside the
-  right tank's name. The reports of random scripts are compared with what a bookkeeper works out by
-  name (src/bookkeeper.tests).
+- All that's printed, including that every snapshot is shown, that each figure stands beside the
+  right tank's name, and that each missing site gets its one line, with ` (down)` where it belongs.
+  The reports of random scripts are compared with what a bookkeeper works out by name
+  (src/bookkeeper.tests).
 - Reading scripts and options, whatever the line ends, giving each site the script's opening stock,
   and that a seed replays its run.
 - Resending stays quick, however long the backlog and however large a part is. Outages of a million

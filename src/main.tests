@@ -256,6 +256,41 @@ test "every report of a random script is what a bookkeeper works out" (seed: Int
   })
 }
 
+test "those reports give every kind of reason, with sites up and down" with scenarios {
+  with_tool(() => {
+    var printed = ""
+    for seed in 0..20 {
+      printed.add(run_command("", input: random_script(seed)).stdout)
+    }
+
+    anonymous = printed.replace("mill", "X").replace("farm", "X").replace("bottler", "X")
+    for reason in [
+      "X has not recorded",
+      "X (down) has not recorded",
+      "X awaits a marker from X",
+      "X awaits a marker from X (down)",
+      "X (down) awaits a marker from X and from X",
+      "X awaits a marker from X and from X (down)",
+      "X (down) has finished, but its part has not reached X",
+      "X has finished, but its part has not reached X (down)",
+    ] {
+      expect anonymous.lines().has("  {reason}")
+    }
+  })
+}
+
+test "showing the snapshots changes nothing in the run" (seed: Int) with scenarios {
+  shown = random_script(seed)
+  with_tool(() => {
+    with_shows = run_command("--trace", input: shown).stdout
+    without = run_command("--trace", input: shown.replace("show", "")).stdout
+    expect with_shows.lines().filter(is_event) == without.lines().filter(is_event)
+    expect with_shows.cut_text("== At the end").1 == without.cut_text("== At the end").1
+  })
+}
+
+fn is_event(line: Str) -> Bool { line.starts_with("[") }
+
 test "a refused command is reported, and the run goes on" with scenarios {
   input = """
     tank mill.a 1000

@@ -55,3 +55,16 @@ awk 'BEGIN {
   for (i = 0; i < 50000; i++) print "snapshot mill\nsnapshot farm"
   print "wait 100000"
 }' | expect_counted 100000
+
+echo "100,000 snapshots that are all held up, in a script whose lines end in CR"
+awk 'BEGIN {
+  ORS = "\r"
+  print "# The bottler never comes back."
+  print "crash bottler"
+  for (i = 0; i < 100000; i++) print "snapshot farm"
+  print "wait 100000"
+}' | timeout 60 "$PROGRAM" > out
+for reason in 'mill awaits a marker from bottler (down)' 'farm awaits a marker from bottler (down)' \
+  'bottler (down) has not recorded'; do
+  [ "$(grep -cxF "  $reason" out)" = 100000 ] || { echo "expected in each: $reason"; exit 1; }
+done
