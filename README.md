@@ -62,6 +62,9 @@ says otherwise.
 | `crash mill`, `restart mill` | Crashes a site, which stays down until it's restarted |
 | `crash mill before saving` | The same, when it next has a message to save. Or `before sending` |
 
+`delay` holds back one packet, and not its resent copies. `cut` makes a marker as late as you like:
+cut its link before it's sent, and `mend` the link when it should get through.
+
 ## How it works
 - **Snapshots** (src/ledger.stet) follow Chandy and Lamport. A site records its tanks when it starts
   a snapshot or first gets its marker, and sends each neighbor a marker. Oil that comes from a

@@ -155,6 +155,18 @@ test "a message that's held back for longer is overtaken by its resent copy" {
   expect firm.levels() == [899, 501, 0]
 }
 
+test "a cut makes a marker as late as you like, and the oil behind it isn't in transit" {
+  var firm = small_firm()
+  _ = firm.play([:network(:cut(:mill, :farm)), :snapshot(:mill), :send(oil(:mill, :farm, 120))])
+  id = firm.snapshots()[0].id
+  _ = firm.play([:wait(each(50, 5000))])
+  expect firm.cluster.progress(:farm, id) == :awaiting([:mill])
+
+  _ = firm.play([:network(:mend(:mill, :farm)), :wait(20)])
+  expect firm.totals() == [1400] and firm.levels() == [780, 620, 0]
+  expect firm.snapshots()[0].farm is some(part) and part.liters() == 500
+}
+
 test "a cut spares a packet that has left, but not one that's waiting for the next tick" {
   var firm = small_firm()
   _ = firm.play([
