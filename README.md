@@ -90,6 +90,11 @@ These hold for every order in which packets are delivered, lost or repeated and 
   sender recorded.
 - A snapshot has a total only if it has the finished part of all three sites. It does have one
   whenever every message that's been sent has been saved by its receiver.
+- The sites that it lists as missing are just those whose parts it lacks, once each and in order.
+- The reason that's worked out for a missing site is true. The site "has not recorded" just if it
+  hasn't, and "has finished" just if it has saved both markers. Otherwise it awaits just the
+  neighbors whose markers it hasn't saved. A missing site that has finished is never the starter,
+  and has queued its part for the starter, which hasn't saved it.
 
 **Transfers**
 - A transfer is logged once and as it was given, on the link to the site that it names. No snapshot,
@@ -107,13 +112,14 @@ These hold for every order in which packets are delivered, lost or repeated and 
   leaves its ledger as it was.
 
 **Where the proofs stop.** They begin once the sites have their opening stock and a command has been
-read. They end at one snapshot's figures, in which tanks are numbered and not named. They don't say
-that a message ever arrives, or that the program can't stop on a failed check. It checks as it runs
-that a snapshot's name isn't reused, that no neighbor sends its marker twice, that a packet is in
-flight when it's delivered, lost or repeated, and that tank numbers, acknowledgments and sums are in
-range.
+read. They end at one snapshot's figures and reasons, before those are put into words and tanks get
+their names. They don't say that a message ever arrives, or that the program can't stop on a failed
+check. It checks as it runs that a snapshot's name isn't reused, that no neighbor sends its marker
+twice, that a packet is in flight when it's delivered, lost or repeated, and that tank numbers,
+acknowledgments and sums are in range.
 
-The compiler also checks that playing a script uses no real clock and no luck but the seed's.
+The compiler also checks that playing a script uses no real clock and no luck but the seed's, and
+that showing a snapshot only reads the simulation.
 
 ## What's only tested
 - Once the sites are running and packets get through, every message is resent until it's saved. So

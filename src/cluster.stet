@@ -266,7 +266,35 @@ pub fn Cluster.snapshot(self, id: SnapshotId) -> Snapshot {
 
 // How a site stands with a snapshot now, which the starter may not know.
 pub fn Cluster.progress(self, site: Site, id: SnapshotId) -> Progress {
+  claim (result is :not_recorded) == not @has_recorded(site, id)
+
+  // Only what's saved counts, so a marker that's held in memory is still awaited.
+  claim (result is :finished) == every slot: Slot { @has_marker(site, neighbor(site, slot), id) }
+  claim if result is :awaiting(peers) {
+    not peers.is_empty() and every peer: Site {
+      peers.has(peer) == (peer != site and not @has_marker(site, peer, id))
+    }
+  }
+
+  claim if result is :awaiting(peers) {
+    every index in 1..peers.size { Int(peers[index - 1]) < Int(peers[index]) }
+  }
+
   @nodes[Int(site)].ledger.progress(id)
+}
+
+spec fn Cluster.has_marker(self, site: Site, from: Site, id: SnapshotId) -> Bool {
+  link_of(@nodes, site, from).received.has(:marker(id))
+}
+
+// The bookkeeper isn't sent after a part that the starter has saved, or one that was never sent.
+pub proof fn a_missing_finished_part_is_on_its_way(cluster: Cluster, site: Site, id: SnapshotId) {
+  require cluster.snapshot(id).part(site) is none and cluster.progress(site, id) is :finished
+
+  spec own = cluster.nodes[Int(site)].ledger.recordings[id]
+  claim site != id.starter
+  claim link_of(cluster.nodes, site, id.starter).sent.has(:part(id, own))
+  claim not link_of(cluster.nodes, id.starter, site).received.has(:part(id, own))
 }
 
 pub spec fn Cluster.has_recorded(self, site: Site, id: SnapshotId) -> Bool {

@@ -55,6 +55,9 @@ pub fn Snapshot.part(self, site: Site) -> read Part? {
 pub fn Snapshot.missing(self) -> List<Site> {
   claim every site: Site { result.has(site) == (@part(site) is none) }
 
+  // Each is listed once, in the order mill, farm, bottler.
+  claim every index in 1..result.size { Int(result[index - 1]) < Int(result[index]) }
+
   Site.all.filter(site => @part(site) is none)
 }
 
