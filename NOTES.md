@@ -34,10 +34,10 @@ No question about the spec is open.
 - Tanks have no capacity, a site may have none, and a transfer of 0 liters is allowed.
 - An incomplete snapshot names the missing sites, and lists the parts that have come with no sum.
   A site's part isn't finished until it has both markers, so even the starter's can be missing.
-- The lines that say why come directly under the heading, in the order mill, farm, bottler, and don't
-  affect the width of the rows. A site has not recorded, or awaits each neighbor whose marker it
-  hasn't saved, or has finished though its part has not reached the starter. A marker or part that
-  came early and is only held hasn't come yet.
+- The lines that say why come directly under the heading, in the order mill, farm, bottler, and
+  don't affect the width of the rows. A site has not recorded, or awaits each neighbor whose marker
+  it hasn't saved, or has finished though its part has not reached the starter. A marker or part
+  that came early and is only held hasn't come yet.
 - Those lines say how all three sites stand now, with ` (down)` after each name of a site that's
   down for any reason. Figures come only from the parts that the starter has.
 - A snapshot is never abandoned. Its figures are read from its starter's ledger, even while that

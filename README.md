@@ -39,10 +39,10 @@ A site that has both markers "has finished, but its part has not reached" the st
 say how all three sites stand now. Any figures below them are from the parts that the starter has.
 
 ## Scripts
-A script has a command on each line, and `#` starts a comment. A line ends at LF, CR LF or a lone CR,
-in any mix. A SITE is `mill`, `farm` or `bottler`. Oil is in whole liters. Time is in ticks, from 1
-to 1,000,000 in any one command, and passes only in `wait`. The network is perfect until the script
-says otherwise.
+A script has a command on each line, and `#` starts a comment. A line ends at LF, CR LF or a lone
+CR, in any mix. A SITE is `mill`, `farm` or `bottler`. Oil is in whole liters. Time is in ticks,
+from 1 to 1,000,000 in any one command, and passes only in `wait`. The network is perfect until the
+script says otherwise.
 
 | Line | What it does |
 |-|-|

@@ -64,7 +64,9 @@ awk 'BEGIN {
   for (i = 0; i < 100000; i++) print "snapshot farm"
   print "wait 100000"
 }' | timeout 60 "$PROGRAM" > out
-for reason in 'mill awaits a marker from bottler (down)' 'farm awaits a marker from bottler (down)' \
+for reason in \
+  'mill awaits a marker from bottler (down)' \
+  'farm awaits a marker from bottler (down)' \
   'bottler (down) has not recorded'; do
   [ "$(grep -cxF "  $reason" out)" = 100000 ] || { echo "expected in each: $reason"; exit 1; }
 done
