@@ -5,7 +5,7 @@ No question about the spec is open.
 - There are exactly three sites, and each is a neighbor of the other two.
 - A snapshot's figures are read at the site that started it. The other two send their parts there
   over the same unreliable network, and a part that's still on its way is missing.
-- For now, no oil enters or leaves, so every finished snapshot equals the opening stock.
+- Oil enters by `press`, and leaves by `bottle` and `waste`. Each of those lines is an entry.
 - `delay` holds back one packet, and not its resent copies.
 - A transfer may queue behind markers.
 - Tank names are compared exactly, even if they look alike.
@@ -24,14 +24,34 @@ No question about the spec is open.
 8. A script plays the same whichever line ends it uses.
 9. Each site that's missing from a snapshot has exactly one line that says why, and what it says is
    true at that moment. A complete snapshot has none.
+10. A snapshot counts an entry just if the entry's own site made it before that site recorded,
+    whenever the snapshot was started.
+11. A complete snapshot's total is exactly the opening stock, plus the oil that it counts as pressed,
+    less what it counts as bottled and wasted, whatever is lost, late or crashes.
+12. A statement's rows lead exactly from one complete snapshot's total, or the opening stock, to the
+    other's. Statements that follow on from each other count no entry twice, and skip none. Asking
+    for one changes nothing in the run.
+13. No snapshot holds up an entry, and no crash loses or repeats one.
 
 ## Other rules that a user would notice
 - A command that can't be carried out prints a line saying that it's refused, and the run goes on:
-  a transfer from a tank that holds too little, a `send`, `snapshot` or `crash … before` at a site
-  that's down, or a `restart` of one that's running. A transfer to a site that's down waits for it.
-- A script with a mistake in any line plays nothing. The opening stock has to fit in 63 bits.
+  a `send`, entry, `snapshot` or `crash … before` at a site that's down, or else a `send`, `bottle`
+  or `waste` from a tank that holds too little, or a `restart` of a site that's running. A transfer
+  to a site that's down waits for it.
+- A script with a mistake in any line plays nothing. The opening stock plus all `press` lines, even
+  those that would be refused, has to fit in 63 bits. The first line past that is the mistake.
 - Line numbers in mistakes and refusals count CR LF as one line end, as they do LF and a lone CR.
 - Tanks have no capacity, a site may have none, and a transfer of 0 liters is allowed.
+- An entry is saved at once and sends no packet, so it never sets off a crash, planned or by chance.
+  One of 0 liters is traced, and refused at a site that's down, but it counts for nothing. So it's
+  never the reason that a statement is refused.
+- The `books:` line doesn't affect the width of the rows.
+- `reconcile` checks that the first snapshot has been started and is complete, then the second, and
+  then that the first counts no entry that the second doesn't. For that it names the first of mill,
+  farm and bottler that made such an entry, even if the entries cancel out.
+- The number in a snapshot's name may have leading zeros, like a script's other numbers, so `farm-01`
+  is read and printed as `farm-1`. It may be of any size, and one that no run could reach is refused
+  like any snapshot that hasn't been started.
 - An incomplete snapshot names the missing sites, and lists the parts that have come with no sum.
   A site's part isn't finished until it has both markers, so even the starter's can be missing.
 - The lines that say why come directly under the heading, in the order mill, farm, bottler, and
