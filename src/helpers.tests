@@ -1,10 +1,16 @@
 // Shorthand that several modules' tests share.
 import random
+import ./books { Entry, EntryKind }
 import ./stock { Liters, Site, Tank, Transfer, neighbor }
 
 // A transfer between the first tanks of two sites.
 pub fn oil(from: Site, to: Site, liters: Liters) -> Transfer {
   Transfer { source: Tank { site: from, index: 0 }, target: Tank { site: to, index: 0 }, liters }
+}
+
+// An entry for one of a site's tanks.
+pub fn entry(kind: EntryKind, site: Site, liters: Liters, index: Size = 0) -> Entry {
+  Entry { kind, tank: Tank { site, index }, liters }
 }
 
 // Each site has several tanks, which aren't declared together or in the order of their names.

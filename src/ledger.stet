@@ -6,30 +6,44 @@
 // gets from a neighbor between then and that neighbor's marker was in transit.
 part proofs/recordings
 
+import ./books { Books, Entry }
 import ./link { Link, Message, transfers_in }
 import ./snapshot { Cut, Part, Progress, Snapshot, SnapshotId }
 import ./stock { Liters, Site, Slot, Tank, Transfer, neighbor }
 
 pub type Ledger {
   pub readonly site: Site,
-  pub readonly opening: List<Liters>,  // what each tank held before any transfer
+  pub readonly opening: List<Liters>,  // what each tank held before any transfer or entry
   pub readonly levels: List<Liters>,
+  pub readonly journal: List<Entry> = [],  // its entries, apart from those of 0 liters
+  pub readonly books: Frozen<Books>,
   pub readonly links: [Link; 2],
   pub readonly recordings: Map<SnapshotId, Part> = Map(),  // this site's own parts
   pub readonly started: Size = 0,                          // how many snapshots it has started
 }
   // The tanks hold the opening stock, plus what came in, less what went out.
-  claim @levels.sum() == @opening.sum() + @links[0].gain() + @links[1].gain()
+  claim @levels.sum() == @opening.sum() + @books.gain() + @links[0].gain() + @links[1].gain()
 
   // So did they at each recording, and its cuts agree with the logs.
   claim every id, part in @recordings { is_true_part(@opening, @links, id, part) }
 
-  // The same goes for each tank, counting just the transfers that name it.
+  // The same goes for each tank, counting just the entries and transfers that name it.
   claim @levels.size == @opening.size and every index in 0..@levels.size {
     tank = Tank { site: @site, index }
-    @levels[index] == @opening[index] + @links[0].tank_gain(tank) + @links[1].tank_gain(tank)
+    @levels[index]
+      == @opening[index]
+        + @books.tank_gain(index)
+        + @links[0].tank_gain(tank)
+        + @links[1].tank_gain(tank)
   }
   claim every _, part in @recordings { has_true_levels(@site, @opening, @links, part) }
+
+  // The books sum up the whole journal, and a recording's sum up the journal as it then was.
+  claim every entry in @journal {
+    entry.tank.site == @site and entry.tank.index < @opening.size and entry.liters > 0
+  }
+  claim @books.entry_count == @journal.size and @books.sums_up(@site, @opening.size, @journal)
+  claim every _, part in @recordings { part.books.sums_up(@site, @opening.size, @journal) }
 
   claim every slot: Slot {
     every number, message in @links[slot].sent { is_backed(@recordings, slot, number, message) }
@@ -59,10 +73,16 @@ pub type Ledger {
   // No oil leaves unless it's ordered, and no order is taken back.
   claim every method except [send] { @has_shipped_as(old self) }
 
-  // A recording is of the tanks as they stood just then, and it's never dropped or revised.
+  // No entry is made unless it's ordered, and none is lost.
+  claim every method except [book] { @journal == old @journal }
+
+  // A recording is of the tanks and books as they stood just then, and it's never dropped or
+  // revised.
   claim every method { @keeps_recordings_of(old self) }
   claim every method {
-    every id, part in @recordings { (old @recordings).has(id) or part.levels == old @levels }
+    every id, part in @recordings {
+      (old @recordings).has(id) or part.levels == old @levels and part.books == old @books
+    }
   }
 
 pub spec fn is_on_route(message: Message, from: Site, to: Site) -> Bool {
@@ -82,12 +102,15 @@ pub spec fn Ledger.has_shipped_as(self, before: Ledger) -> Bool {
 // Whether all that has happened to the earlier recordings is that some of their cuts have closed.
 pub spec fn Ledger.keeps_recordings_of(self, before: Ledger) -> Bool {
   every id, earlier in before.recordings {
-    @recordings.get(id) is some(part) and part.levels == earlier.levels and every slot: Slot {
-      cut = earlier.cuts[slot]
-      part.cuts[slot].sent == cut.sent
-        and part.cuts[slot].received == cut.received
-        and (cut.closing is none or part.cuts[slot].closing == cut.closing)
-    }
+    @recordings.get(id) is some(part)
+      and part.levels == earlier.levels
+      and part.books == earlier.books
+      and every slot: Slot {
+        cut = earlier.cuts[slot]
+        part.cuts[slot].sent == cut.sent
+          and part.cuts[slot].received == cut.received
+          and (cut.closing is none or part.cuts[slot].closing == cut.closing)
+      }
   }
 }
 
@@ -95,7 +118,10 @@ pub spec fn is_true_part(opening: [Liters], links: [Link; 2], id: SnapshotId, pa
   links[0].bears_out(id, part.cuts[0])
     and links[1].bears_out(id, part.cuts[1])
     and part.levels.sum()
-      == opening.sum() + links[0].gain_at(part.cuts[0]) + links[1].gain_at(part.cuts[1])
+      == opening.sum()
+        + part.books.gain()
+        + links[0].gain_at(part.cuts[0])
+        + links[1].gain_at(part.cuts[1])
 }
 
 pub spec fn has_true_levels(site: Site, opening: [Liters], links: [Link; 2], part: Part) -> Bool {
@@ -103,6 +129,7 @@ pub spec fn has_true_levels(site: Site, opening: [Liters], links: [Link; 2], par
     tank = Tank { site, index }
     part.levels[index]
       == opening[index]
+        + part.books.tank_gain(index)
         + links[0].tank_gain_at(tank, part.cuts[0])
         + links[1].tank_gain_at(tank, part.cuts[1])
   }
@@ -137,7 +164,8 @@ spec fn adjusted(levels: [Int], index: Int, change: Int) -> [Int] {
 pub data NotEnoughOil { available: Liters }
 
 pub fn Ledger.new(site: Site, opening: [Liters]) -> Ledger {
-  Ledger { site, opening, levels: opening, links: [Link.new(), Link.new()] }
+  books = Frozen.of(Books.new(opening.size))
+  Ledger { site, opening, levels: opening, books, links: [Link.new(), Link.new()] }
 }
 
 // Takes the oil out of its tank and logs the message that carries it.
@@ -165,6 +193,32 @@ pub fn Ledger.send(edit self, transfer: Transfer) {
 
   @levels[transfer.source.index] = available - transfer.liters
   @links[@site.slot_of(transfer.target.site)].log_sent(:transfer(transfer))
+}
+
+// Puts the oil in its tank or takes it out, and writes that in the books.
+pub fn Ledger.book(edit self, entry: Entry) {
+  require entry.tank.site == @site and entry.tank.index < @levels.size
+
+  // Only a lack of oil stops an entry.
+  claim fails == (entry.kind is not :press and entry.liters > (old @levels)[entry.tank.index])
+  claim if fails { identical(self, old self) }
+
+  // It's logged once and as it was given, and no neighbor is told.
+  claim if succeeds {
+    @levels == adjusted(old @levels, entry.tank.index, entry.change())
+      and @journal == old @journal + if entry.liters > 0 { [entry] } else { [] }
+  }
+
+  claim identical(@links, old @links)
+
+  available = @levels[entry.tank.index]
+  level = available + entry.change()
+  if level < 0 { fail NotEnoughOil { available } }
+  if entry.liters == 0 { return }
+
+  @levels[entry.tank.index] = level
+  @journal.push(entry)
+  @books.edit_value(books => books.add(entry))
 }
 
 pub fn Ledger.start_snapshot(edit self) -> SnapshotId {
@@ -200,7 +254,7 @@ pub fn Ledger.receive(edit self, slot: Slot, message: Message) {
   }
 }
 
-// Records the tanks, and sends each neighbor a marker.
+// Records the tanks and the books, and sends each neighbor a marker.
 fn Ledger.record(edit self, id: SnapshotId) {
   require not @recordings.has(id)
 
@@ -211,7 +265,7 @@ fn Ledger.record(edit self, id: SnapshotId) {
   }
 
   cuts = [@links[0].mark(id), @links[1].mark(id)]
-  @recordings[id] = Part { levels: @levels, cuts }
+  @recordings[id] = Part { levels: @levels, books: @books, cuts }
 }
 
 // Takes in a neighbor's marker, which settles what was in transit from that neighbor. If that

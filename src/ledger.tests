@@ -1,4 +1,5 @@
-import ./helpers { oil }
+import ./books { EntryKind }
+import ./helpers { entry, oil }
 import ./stock { Tank }
 
 test "a transfer leaves one tank and enters another" {
@@ -67,4 +68,40 @@ test "overlapping snapshots each keep their own recording" {
   expect mill.recordings[first].levels == [100] and mill.recordings[second].levels == [60]
   expect mill.links[1].sent
     == [:marker(first), :transfer(oil(:mill, :bottler, 40)), :marker(second)]
+}
+
+test "an entry changes its own tank and its own sum, and sends nothing" {
+  var mill = Ledger.new(:mill, [100, 50])
+  mill.book(entry(:press, :mill, 30, index: 1))
+  mill.book(entry(:waste, :mill, 4))
+  mill.book(entry(:press, :mill, 2, index: 1))
+  expect mill.levels == [96, 82]
+  expect mill.books.value == Books { entry_count: 3, sums: [[0, 32], [0, 0], [4, 0]] }
+  expect mill.links.all(link => link.sent.is_empty())
+}
+
+test "an entry can empty a tank but not overdraw it" {
+  kind = each(EntryKind.bottle, EntryKind.waste)
+  var bottler = Ledger.new(:bottler, [40, 50])
+  expect bottler.book(entry(kind, :bottler, 41)) fails NotEnoughOil { available: 40 }
+  bottler.book(entry(kind, :bottler, 40))
+  expect bottler.levels == [0, 50] and bottler.books.liters(kind) == 40
+}
+
+test "an entry of 0 liters counts for nothing" {
+  var mill = Ledger.new(:mill, [0])
+  mill.book(entry(each(EntryKind.all), :mill, 0))
+  expect mill == Ledger.new(:mill, [0])
+}
+
+test "a recording has the entries made before it, whenever its snapshot was started" {
+  var mill = Ledger.new(:mill, [100]), farm = Ledger.new(:farm, [20])
+  id = farm.start_snapshot()
+  farm.book(entry(:waste, :farm, 1))
+  mill.book(entry(:press, :mill, 30))
+  pass_next(farm, edit mill)  // the marker, on which the mill records
+  mill.book(entry(:press, :mill, 5))
+
+  expect farm.recordings[id].levels == [20] and farm.recordings[id].books.liters(:waste) == 0
+  expect mill.recordings[id].levels == [130] and mill.recordings[id].books.liters(:press) == 30
 }

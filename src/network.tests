@@ -1,3 +1,4 @@
+import ./books { Books }
 import ./helpers { oil }
 import ./snapshot { Cut, Part, SnapshotId }
 
@@ -46,7 +47,14 @@ test "a plan picks out just its kind of packet, going just its way" {
   payloads: List<(Kind, Payload)> = [
     (:transfer, :message(0, :transfer(oil(:mill, :farm, 1)))),
     (:marker, :message(0, :marker(id))),
-    (:part, :message(0, :part(id, Frozen.of(Part { levels: [], cuts: [cut, cut] })))),
+    (
+      :part,
+      :message(0, :part(id, Frozen.of(Part {
+        levels: [],
+        books: Frozen.of(Books.new(0)),
+        cuts: [cut, cut],
+      }))),
+    ),
     (:ack, :ack(0)),
   ]
 

@@ -1,4 +1,5 @@
 // A snapshot, and the part of it that each site records.
+import ./books { Books }
 import ./stock { Liters, Site, Slot, Transfer }
 
 // Each site numbers the snapshots that it starts from 1, so any number of them can overlap.
@@ -15,7 +16,8 @@ pub data Cut {
 // The number of the neighbor's marker, and the transfers that came between the recording and it.
 pub data Closing { marker: Size, in_transit: List<Transfer> }
 
-pub data Part { levels: List<Liters>, cuts: [Cut; 2] }
+// Parts share their books until the site makes another entry.
+pub data Part { levels: List<Liters>, books: Frozen<Books>, cuts: [Cut; 2] }
 
 pub fn Cut.in_transit(self) -> [Transfer] {
   if @closing is some(closing) { closing.in_transit } else { [] }

@@ -18,7 +18,7 @@ proof fn part_stays_true(before: Ledger, links: [Link; 2], id: SnapshotId, part:
 
   spec earlier = before.recordings[id]
 
-  require part.levels == earlier.levels
+  require part.levels == earlier.levels and part.books == earlier.books
   require every slot: Slot {
     cut = part.cuts[slot]
     before.links[slot].sent.is_prefix_of(links[slot].sent)
