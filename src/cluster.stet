@@ -4,6 +4,7 @@
 // any node, in any order, so the claims here hold for every run that a network could produce.
 part proofs/counting, proofs/finishing
 
+import ./books { Entry }
 import ./ledger { Ledger }
 import ./link { Link, Message, oil_in, transfers_in }
 import ./node { Arrival, Node, Payload, Session, is_saved_in }
@@ -36,6 +37,15 @@ pub type Cluster {
 
   // Only `send` ships oil. No snapshot, packet or crash adds a transfer, or takes one back.
   claim every method except [send] { @has_shipped_as(old self) }
+
+  // Only `book` makes an entry. No snapshot, packet or crash loses or repeats one.
+  claim every method except [book] { @has_booked_as(old self) }
+
+pub spec fn Cluster.journal(self, site: Site) -> [Entry] { @nodes[Int(site)].ledger.journal }
+
+pub spec fn Cluster.has_booked_as(self, before: Cluster) -> Bool {
+  every site: Site { @journal(site) == before.journal(site) }
+}
 
 pub spec fn Cluster.has_shipped_as(self, before: Cluster) -> Bool {
   every site: Site {
@@ -120,6 +130,24 @@ pub spec fn Cluster.has_dispatched(self, before: Cluster, transfer: Transfer) ->
   }
 }
 
+pub fn Cluster.book(edit self, entry: Entry) {
+  // Only a lack of oil stops an entry, whatever snapshots are under way.
+  claim fails == (entry.kind is not :press and entry.liters > (old self).level_of(entry.tank))
+  claim if fails { identical(self, old self) }
+  claim if succeeds { @has_entered(old self, entry) }
+
+  @nodes[Int(entry.tank.site)].book(entry)
+}
+
+// Whether the entry has been added to its own site's journal, unless it's of 0 liters, and no
+// other.
+pub spec fn Cluster.has_entered(self, before: Cluster, entry: Entry) -> Bool {
+  every site: Site {
+    added: [Entry] = if site == entry.tank.site and entry.liters > 0 { [entry] } else { [] }
+    @journal(site) == before.journal(site) + added
+  }
+}
+
 pub fn Cluster.start_snapshot(edit self, site: Site) -> SnapshotId {
   claim result.starter == site and @has_recorded(site, result)
 
@@ -190,9 +218,15 @@ spec fn Cluster.on_its_way(self, from: Site, to: Site) -> Int {
   oil_in(sent[min(link_of(@nodes, to, from).received.size, sent.size)..])
 }
 
-// Whatever has been lost, repeated or forgotten, the opening stock is in the tanks or on its way.
+// The oil that's been pressed, less what's been bottled and wasted.
+spec fn Cluster.gain(self) -> Int {
+  @nodes[0].ledger.books.gain() + @nodes[1].ledger.books.gain() + @nodes[2].ledger.books.gain()
+}
+
+// Whatever has been lost, repeated or forgotten, all the oil that the books account for is in the
+// tanks or on its way.
 pub proof fn no_oil_is_lost_or_made(cluster: Cluster) {
-  claim cluster.opening_stock()
+  claim cluster.opening_stock() + cluster.gain()
     == cluster.in_tanks()
       + cluster.on_its_way(:mill, :farm)
       + cluster.on_its_way(:farm, :mill)
@@ -218,8 +252,8 @@ pub fn Cluster.snapshot(self, id: SnapshotId) -> Snapshot {
     }
   }
 
-  // A total is the opening stock, to the liter.
-  claim if result.total() is some(liters) { liters == @opening_stock() }
+  // A total is the opening stock and the entries that it counts, to the liter.
+  claim if result.total() is some(liters) { liters == @opening_stock() + result.gain() }
 
   // Once every message has been saved by its receiver, a snapshot that was started has a total.
   claim if @has_recorded(id.starter, id) and @has_caught_up() { result.total() is not none }
@@ -247,7 +281,7 @@ pub fn Cluster.snapshot(self, id: SnapshotId) -> Snapshot {
     }
   }
 
-  prove if snapshot.total() is some(liters) { liters == @opening_stock() } by {
+  prove if snapshot.total() is some(liters) { liters == @opening_stock() + snapshot.gain() } by {
     if snapshot.mill is some(mill)
         and snapshot.farm is some(farm)
         and snapshot.bottler is some(bottler) {

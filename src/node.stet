@@ -3,6 +3,7 @@
 //
 // A node sends only what's in its ledger, and acknowledges only what it has saved there. So a crash
 // can take the memory at any moment, and it costs no more than some resending.
+import ./books { Entry }
 import ./ledger { Ledger, is_on_route }
 import ./link { Link, Message }
 import ./snapshot { SnapshotId }
@@ -58,6 +59,8 @@ pub spec fn Node.remembers_nothing(self) -> Bool {
 
 pub fn Node.send(edit self, transfer: Transfer) { @ledger.send(transfer) }
 
+pub fn Node.book(edit self, entry: Entry) { @ledger.book(entry) }
+
 pub fn Node.start_snapshot(edit self) -> SnapshotId { @ledger.start_snapshot() }
 
 // Takes a packet from the network. A message goes only as far as memory, until `save_next`.
@@ -66,6 +69,7 @@ pub fn Node.accept(edit self, slot: Slot, payload: Payload) -> Arrival {
 
   // The logs are left alone, and all that the node learns is what the packet says.
   claim @ledger.site == before.ledger.site and @ledger.opening == before.ledger.opening
+  claim @ledger.journal == before.ledger.journal
   claim identical(@ledger.recordings, before.ledger.recordings)
   claim every side: Slot {
     link = @ledger.links[side]
@@ -126,7 +130,7 @@ pub fn Node.save_next(edit self, slot: Slot) {
       + if before.next_to_save(slot) is some(next) { [next] } else { [] }
   claim @ledger.links[1 - slot].received == before.ledger.links[1 - slot].received
   claim @ledger.follows(before.ledger) and @ledger.has_shipped_as(before.ledger)
-  claim @ledger.keeps_recordings_of(before.ledger)
+  claim @ledger.keeps_recordings_of(before.ledger) and @ledger.journal == before.ledger.journal
   claim every side: Slot {
     every number, held in @sessions[side].held { before.sessions[side].held.get(number) == held }
   }

@@ -61,7 +61,6 @@ pub fn refusal_text(script: Script, refusal: Refusal) -> Text {
   match refusal {
     :down(site) => "the {site.name} is down"
     :running(site) => "the {site.name} is already running"
-    :not_enough_oil(transfer, available) =>
-      "{script.name_of(transfer.source)} holds only {liters_text(available)}"
+    :not_enough_oil(tank, available) => "{script.name_of(tank)} holds only {liters_text(available)}"
   }
 }

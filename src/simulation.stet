@@ -1,12 +1,13 @@
 // Drives a cluster tick by tick, over the network and through crashes. All its luck comes from one
 // seed, so a run can be replayed.
 import random
+import ./books { Entry }
 import ./cluster { Cluster, Packet, PacketId }
 import ./link { Message }
 import ./network { Change, Network, Percent, Span, Ticks, happens }
 import ./node { Arrival }
 import ./snapshot { Snapshot, SnapshotId }
-import ./stock { Liters, Site, Slot, Transfer, neighbor }
+import ./stock { Liters, Site, Slot, Tank, Transfer, neighbor }
 
 // The points in a node's work where a crash costs it something.
 pub type CrashPoint =
@@ -17,6 +18,7 @@ pub data Crashes { chance: Percent, downtime: Span }
 
 pub type Command =
   | send(Transfer)
+  | book(Entry)
   | snapshot(Site)
   | wait(Ticks)
   | network(Change)
@@ -26,10 +28,11 @@ pub type Command =
   | restart(Site)
 
 // Why a command did nothing.
-pub type Refusal = down(Site) | running(Site) | not_enough_oil(Transfer, available: Liters)
+pub type Refusal = down(Site) | running(Site) | not_enough_oil(Tank, available: Liters)
 
 pub type Event =
   | dispatched(Transfer)
+  | booked(Entry)
   | recorded(Site, SnapshotId)
   | saved(Site, from: Site, Message)
   | sent(Packet, network.Fate)
@@ -60,6 +63,9 @@ pub type Simulation {
   // Nothing that happens as time passes ships oil, or takes a transfer back.
   claim every method except [run, send] { @cluster.has_shipped_as(old @cluster) }
 
+  // Nor does it make, lose or repeat an entry.
+  claim every method except [run, book] { @cluster.has_booked_as(old @cluster) }
+
 pub fn Simulation.new(take cluster: Cluster, seed: Int) -> Simulation {
   Simulation { cluster, network: Network.new(), rng: random.new(seed) }
 }
@@ -80,6 +86,15 @@ pub fn Simulation.run(edit self, command: Command, observe: fn(Int, Event)) {
     @cluster.has_dispatched(old @cluster, transfer)
   }
 
+  // Nor can a snapshot hold up an entry, which is saved at once.
+  claim if command is :book(entry) {
+    fails
+      == ((old @statuses)[Int(entry.tank.site)] is :down(_)
+        or entry.kind is not :press and entry.liters > (old @cluster).level_of(entry.tank))
+  }
+
+  claim if command is :book(entry) and succeeds { @cluster.has_entered(old @cluster, entry) }
+
   // Any site that's running can start a snapshot.
   claim if command is :snapshot(site) { fails == ((old @statuses)[Int(site)] is :down(_)) }
 
@@ -93,13 +108,15 @@ pub fn Simulation.run(edit self, command: Command, observe: fn(Int, Event)) {
     @started == old @started
   }
 
-  // No other command ships oil.
+  // No other command ships oil, or changes a journal.
   claim if command is not :send(_) { @cluster.has_shipped_as(old @cluster) }
+  claim if command is not :book(_) { @cluster.has_booked_as(old @cluster) }
 
   claim if fails { identical(self, old self) }
 
   match command {
     :send(transfer) => @send(transfer)
+    :book(entry) => @book(entry)
     :snapshot(site) => @start_snapshot(site)
     :wait(ticks) => for _ in 0..ticks {
       @tick()
@@ -140,8 +157,14 @@ fn Simulation.refuse_if_down(self, site: Site) {
 
 fn Simulation.send(edit self, transfer: Transfer) {
   @refuse_if_down(transfer.source.site)
-  @cluster.send(transfer) catch e { fail Refusal.not_enough_oil(transfer, e.available) }
+  @cluster.send(transfer) catch e { fail Refusal.not_enough_oil(transfer.source, e.available) }
   @note(:dispatched(transfer))
+}
+
+fn Simulation.book(edit self, entry: Entry) {
+  @refuse_if_down(entry.tank.site)
+  @cluster.book(entry) catch e { fail Refusal.not_enough_oil(entry.tank, e.available) }
+  @note(:booked(entry))
 }
 
 fn Simulation.start_snapshot(edit self, site: Site) {

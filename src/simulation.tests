@@ -1,4 +1,4 @@
-import ./helpers { oil }
+import ./helpers { entry, oil }
 import ./network { Traffic }
 
 fn small_firm(seed: Int = 0) -> Simulation { Simulation.new(Cluster.new([900], [500], [0]), seed) }
@@ -38,6 +38,27 @@ test "a crash at either point, at any site, holds a snapshot up only until the r
 
   _ = firm.play([:restart(site), :wait(100)])
   expect firm.totals() == [1400] and firm.levels() == [780, 580, 40]
+}
+
+test "an entry is saved at once, sends no packet and sets off no crash" {
+  var firm = small_firm()
+  pressing = entry(:press, :mill, 1200)
+  _ = firm.play([:crash_before(:mill, :saving), :crash_before(:mill, :sending)])
+  expect firm.play([:book(pressing), :wait(100)]) == [:booked(pressing)]
+
+  _ = firm.play([:crash(:mill), :restart(:mill)])
+  expect firm.levels() == [2100, 500, 0]
+}
+
+test "a stuck snapshot holds up no entry, and counts those made before their sites recorded" {
+  var firm = small_firm()
+  _ = firm.play([:crash(:bottler), :snapshot(:farm), :book(entry(:press, :mill, 30)), :wait(9)])
+  _ = firm.play([:book(entry(:press, :mill, 200)), :book(entry(:waste, :farm, 4))])
+  expect firm.totals() == [none] and firm.levels() == [1130, 496, 0]
+  expect firm.play([:book(entry(:bottle, :bottler, 1))]) fails Refusal.down(:bottler)
+
+  _ = firm.play([:restart(:bottler), :snapshot(:farm), :wait(100)])
+  expect firm.totals() == [1430, 1626]
 }
 
 test "work goes on while a snapshot is stuck, except at a site that's down" {

@@ -69,3 +69,8 @@ pub fn Snapshot.total(self) -> Int? {
 
   (try @part(:mill)).liters() + (try @part(:farm)).liters() + (try @part(:bottler)).liters()
 }
+
+// The oil that its parts count as pressed, less what they count as bottled and wasted.
+pub spec fn Snapshot.gain(self) -> Int {
+  (@mill?.books.gain() else 0) + (@farm?.books.gain() else 0) + (@bottler?.books.gain() else 0)
+}

@@ -9,6 +9,10 @@ import ./stock { Transfer }
 pub fn event_text(script: Script, event: Event) -> Text {
   match event {
     :dispatched(transfer) => "{transfer.source.site.name} draws {transfer_text(script, transfer)}"
+    :booked(entry) => {
+      oil = "{liters_text(entry.liters)} ({script.name_of(entry.tank)})"
+      "{entry.tank.site.name} {entry.kind.present} {oil}"
+    }
     :recorded(site, id) => "{site.name} records its tanks for {snapshot_name(id)}"
     :saved(site, from, message) =>
       "{site.name} saves {message_text(script, message)} from {from.name}"

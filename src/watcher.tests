@@ -46,7 +46,14 @@ fn Watcher.refusal_for(self, command: Command) -> Refusal? {
       site = @sites[transfer.source.site]
       available = site.levels[transfer.source.index]
       if site.is_down { return :down(transfer.source.site) }
-      if available < transfer.liters { :not_enough_oil(transfer, available) } else { none }
+      if available < transfer.liters { :not_enough_oil(transfer.source, available) } else { none }
+    }
+    :book(entry) => {
+      site = @sites[entry.tank.site]
+      available = site.levels[entry.tank.index]
+      if site.is_down { return :down(entry.tank.site) }
+      if entry.kind is :press or entry.liters <= available { return none }
+      :not_enough_oil(entry.tank, available)
     }
     :snapshot(site) | :crash_before(site, _) if @sites[site].is_down => :down(site)
     :restart(site) if not @sites[site].is_down => :running(site)
@@ -63,6 +70,7 @@ fn Watcher.follow_command(edit self, command: Command, events: [Event]) {
         @rare.add("a send to a site that's down by chance, while counting")
       }
     }
+    :book(entry) => expect events == [:booked(entry)]
     :crashes(crashes) => @crashes = crashes
     :crash_before(site, point) => @sites[site].planned.add(point)
     :crash(site) => {
@@ -82,6 +90,10 @@ fn Watcher.follow_event(edit self, tick: Int, event: Event) {
     :dispatched(transfer) => {
       @sites[transfer.source.site].levels[transfer.source.index] -= transfer.liters
       @on_its_way.push(transfer)
+    }
+    :booked(entry) => {
+      edit level = @sites[entry.tank.site].levels[entry.tank.index]
+      if entry.kind is :press { level += entry.liters } else { level -= entry.liters }
     }
     :recorded(site, _) => expect not @sites[site].is_down
     :sent(packet, fate) => {

@@ -44,13 +44,14 @@ proof fn link_is_counted_once(
   }
 }
 
-// Each site's tanks are its opening stock plus what came in less what went out. Those amounts
-// cancel on each of the six links, apart from what's in transit.
+// Each site's tanks are its opening stock and entries, plus what came in less what went out. Those
+// last two amounts cancel on each of the six links, apart from what's in transit.
 proof fn parts_add_up(cluster: Cluster, id: SnapshotId, mill: Part, farm: Part, bottler: Part) {
   require cluster.has_finished(:mill, id, mill)
   require cluster.has_finished(:farm, id, farm)
   require cluster.has_finished(:bottler, id, bottler)
-  claim mill.liters() + farm.liters() + bottler.liters() == cluster.opening_stock()
+  claim mill.liters() + farm.liters() + bottler.liters()
+    == cluster.opening_stock() + mill.books.gain() + farm.books.gain() + bottler.books.gain()
 
   link_is_counted_once(cluster, id, :mill, mill, :farm, farm)
   link_is_counted_once(cluster, id, :farm, farm, :mill, mill)
