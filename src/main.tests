@@ -8,6 +8,7 @@ const late_marker: [u8] = embed "../examples/late-marker.oil"
 const crash: [u8] = embed "../examples/crash.oil"
 const storm: [u8] = embed "../examples/storm.oil"
 const three_tanks = "tank mill.press 900\ntank farm.north 5000\ntank bottler.line 40"
+const season_tanks = "tank mill.vat 900\ntank farm.north 5000\ntank bottler.line 40"
 
 fn with_tool(scene: fn()) {
   scenarios.run(main, autostart: false, files: [("in", "tank mill.a 1\n")], scene)
@@ -470,5 +471,46 @@ test "a trace says truly when each copy of a repeated packet will come" with sce
     arrivals = trace.lines().filter(event => event.contains("farm gets #1 marker mill-1 from mill"))
     expect arrivals.map(event => "{event.cut(' ').0}").sorted()
       == ["[{first}]", "[{second}]"].sorted()
+  })
+}
+
+test "entries are traced, and refused at a site that's down or a tank that's short" with scenarios {
+  input = """
+    {season_tanks}
+    press mill.vat 1200
+    crash mill
+    press mill.vat 5
+    waste mill.vat 9999
+    wait 4
+    restart mill
+    waste mill.vat 2101
+    waste mill.vat 2100
+    bottle bottler.line 41
+    bottle bottler.line 40
+    bottle bottler.line 0
+    """
+  expected = """
+    [0] mill presses 1,200 L (mill.vat)
+    [0] mill crashes
+    line 6 is refused: the mill is down
+    line 7 is refused: the mill is down
+    [4] mill restarts with what it saved
+    line 10 is refused: mill.vat holds only 2,100 L
+    [4] mill wastes 2,100 L (mill.vat)
+    line 12 is refused: bottler.line holds only 40 L
+    [4] bottler bottles 40 L (bottler.line)
+    [4] bottler bottles 0 L (bottler.line)
+    == At the end, tick 4: 0 of 0 snapshots complete
+    """
+  with_tool(() => {
+    expect run_command("--trace", input: input) == CommandResult { stdout: "{expected}\n" }
+  })
+}
+
+test "a script that bottles at the farm plays nothing" with scenarios {
+  input = "{season_tanks}\npress mill.vat 10\nshow\nbottle farm.north 10\n"
+  with_tool(() => {
+    expect run_command("", input: input)
+      == refused(`line 6: expected a tank at the bottler, but found "farm.north"`)
   })
 }

@@ -1,4 +1,5 @@
 // Reads the script that describes a run. README.md lists its lines.
+import ./books { Entry, EntryKind }
 import ./network { Change, Kind, Mishap, Percent, Span, Ticks, Traffic }
 import ./simulation { Command, CrashPoint, Crashes }
 import ./stock { Liters, Site, Tank, Transfer }
@@ -13,6 +14,7 @@ pub type Script {
   names: [List<Text>; 3] = [[], [], []],
   openings: [List<Liters>; 3] = [[], [], []],
   stock: Liters = 0,
+  pressed: Liters = 0,  // by all the `press` lines so far
 }
 
 pub data BadLine { number: Size, reason: Text }
@@ -49,8 +51,24 @@ fn Script.read_line(edit self, line_number: Size, words: [Str]) {
     }
     ["tank", name, liters] => @add_tank(name, parse_liters(liters))
     ["show"] => @steps.push(Step { line_number, action: :show })
-    else => @steps.push(Step { line_number, action: :command(@parse_command(words)) })
+    else => {
+      command = @parse_command(words)
+      if command is :book(entry) and entry.kind is :press { @add_pressing(entry.liters) }
+      @steps.push(Step { line_number, action: :command(command) })
+    }
   }
+}
+
+// Oil comes from nowhere else, so if the opening stock and all that's pressed fit in an Int, so
+// does every tank, sum and total.
+fn Script.add_pressing(edit self, liters: Liters) {
+  if liters > Int.max_value() - @stock - @pressed {
+    fail Mistake {
+      reason: "the opening stock and the oil pressed come to more than {Int.max_value()} liters",
+    }
+  }
+
+  @pressed += liters
 }
 
 fn Script.add_tank(edit self, name: Str, liters: Liters) {
@@ -64,7 +82,6 @@ fn Script.add_tank(edit self, name: Str, liters: Liters) {
     fail Mistake { reason: "there's already a tank called {name}" }
   }
 
-  // Oil is never made, so if the opening stock fits in an Int, so does every tank and total.
   @stock = @stock.checked_add(liters)
     else fail Mistake { reason: "the tanks hold more than {Int.max_value()} liters in all" }
 
@@ -76,6 +93,9 @@ fn Script.add_tank(edit self, name: Str, liters: Liters) {
 fn Script.parse_command(self, words: [Str]) -> Command {
   match words {
     ["send", source, target, liters] => :send(@parse_transfer(source, target, liters))
+    ["press", tank, liters] => :book(@parse_entry(:press, tank, liters, only_at: :mill))
+    ["bottle", tank, liters] => :book(@parse_entry(:bottle, tank, liters, only_at: :bottler))
+    ["waste", tank, liters] => :book(@parse_entry(:waste, tank, liters, only_at: none))
     ["snapshot", site] => :snapshot(parse_site(site))
     ["wait", ticks] => :wait(parse_ticks(ticks))
     ["crashes", chance, "for", downtime] =>
@@ -111,6 +131,9 @@ table form_of(keyword: Str) -> Str? {
   "seed"     => "seed NUMBER"
   "tank"     => "tank SITE.NAME LITERS"
   "send"     => "send TANK TANK LITERS"
+  "press"    => "press TANK LITERS"
+  "bottle"   => "bottle TANK LITERS"
+  "waste"    => "waste TANK LITERS"
   "snapshot" => "snapshot SITE"
   "wait"     => "wait TICKS"
   "show"     => "nothing after show"
@@ -133,6 +156,12 @@ fn Script.parse_transfer(self, source_name: Str, target_name: Str, liters: Str) 
   target = @find_tank(target_name)
   if source.site == target.site { expected("a tank at another site", target_name) }
   Transfer { source, target, liters: parse_liters(liters) }
+}
+
+fn Script.parse_entry(self, kind: EntryKind, name: Str, liters: Str, only_at: Site?) -> Entry {
+  tank = @find_tank(name)
+  if only_at is some(site) and tank.site != site { expected("a tank at the {site.name}", name) }
+  Entry { kind, tank, liters: parse_liters(liters) }
 }
 
 fn Script.find_tank(self, name: Str) -> Tank {

@@ -1,4 +1,4 @@
-import ./helpers { LineEnd, add_line, oil }
+import ./helpers { LineEnd, add_line, entry, oil }
 
 const tanks = "tank mill.press 900\ntank farm.north 0\ntank mill.spare 5\n"
 
@@ -57,6 +57,8 @@ test "each command" {
   span = Span { shortest: 2, longest: 9 }
   markers = Traffic { kind: :marker, from: :farm, to: :mill }
   expect command("send mill.press farm.north 30") == :send(oil(:mill, :farm, 30))
+  expect command("press mill.spare 30") == :book(entry(:press, :mill, 30, index: 1))
+  expect command("waste farm.north 0") == :book(entry(:waste, :farm, 0))
   expect command("snapshot bottler") == :snapshot(:bottler)
   expect command("wait 1000000") == :wait(1_000_000)
   expect command("loss 100%") == :network(:loss(100))
@@ -92,6 +94,9 @@ test "a command with a word too many is told its form" {
     "seed NUMBER",
     "tank SITE.NAME LITERS",
     "send TANK TANK LITERS",
+    "press TANK LITERS",
+    "bottle TANK LITERS",
+    "waste TANK LITERS",
     "snapshot SITE",
     "wait TICKS",
     "loss N%",
@@ -119,6 +124,10 @@ test "a mistake is reported with its line" {
     ("send mill.press 3", "expected send TANK TANK LITERS"),
     ("send mill.press farm.south 3", "there's no tank called farm.south"),
     ("send mill.press mill.spare 3", `expected a tank at another site, but found "mill.spare"`),
+    ("press farm.north 3", `expected a tank at the mill, but found "farm.north"`),
+    ("bottle mill.press 0", `expected a tank at the bottler, but found "mill.press"`),
+    ("waste farm.south 3", "there's no tank called farm.south"),
+    ("waste farm.north -1", `expected whole liters, from 0 to 9223372036854775807, but found "-1"`),
     ("tank mill.a -1", `expected whole liters, from 0 to 9223372036854775807, but found "-1"`),
     (
       "tank mill.a 9223372036854775000",
@@ -147,4 +156,12 @@ test "a mistake is reported with its line" {
   expect mistake("wait 1\ntank mill.a 1") == "2: seed and tank lines have to come before all others"
   expect mistake("show\nseed 1") == "2: seed and tank lines have to come before all others"
   expect mistake("seed 1\nseed 2") == "2: the seed is already set"
+}
+
+test "the opening stock and all the pressings have to fit, even those that would be refused" {
+  too_much = "the opening stock and the oil pressed come to more than 9223372036854775807 liters"
+  full = "tank mill.vat 9223372036854775800\npress mill.vat 7\nwaste mill.vat 100\ncrash mill"
+  expect mistake("{full}\npress mill.vat 0") == "no mistake"
+  expect mistake("{full}\npress mill.vat 1\npress mill.vat 1") == "5: {too_much}"
+  expect mistake("{full}\npress mill.vat {Int.max_value()}") == "5: {too_much}"
 }
