@@ -514,3 +514,37 @@ test "a script that bottles at the farm plays nothing" with scenarios {
       == refused(`line 6: expected a tank at the bottler, but found "farm.north"`)
   })
 }
+
+test "only a complete snapshot that counts some oil as booked has a books line" with scenarios {
+  input = """
+    {season_tanks}
+    waste farm.north 0
+    snapshot farm
+    waste farm.north 25
+    wait 5
+    press mill.vat 25
+    snapshot farm
+    wait 5
+    lose part mill farm
+    snapshot farm
+    wait 5
+    """
+  with_tool(() => expect_output(input, """
+    == At the end, tick 15: 2 of 3 snapshots complete
+    snapshot farm-1: complete
+      mill.vat        900 L
+      farm.north    5,000 L
+      bottler.line     40 L
+      total         5,940 L
+    snapshot farm-2: complete
+      mill.vat        925 L
+      farm.north    4,975 L
+      bottler.line     40 L
+      total         5,940 L
+      books: 5,940 L opening + 25 L pressed - 0 L bottled - 25 L wasted
+    snapshot farm-3: INCOMPLETE, no part from mill
+      mill has finished, but its part has not reached farm
+      farm.north    4,975 L
+      bottler.line     40 L
+    """))
+}

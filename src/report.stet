@@ -14,7 +14,7 @@ pub fn route_text(script: Script, transfer: Transfer) -> Text {
 }
 
 // A heading, a line for each missing site, and a row for each tank and transfer in the parts that
-// have come.
+// have come. A complete snapshot ends with its total and its books.
 pub fn snapshot_text(script: Script, firm: Simulation, snapshot: Snapshot) -> Text {
   var rows = List<List<Text>>(), in_transit = List<Transfer>()
   for site in Site.all {
@@ -30,16 +30,28 @@ pub fn snapshot_text(script: Script, firm: Simulation, snapshot: Snapshot) -> Te
     rows.push(["  in transit {route_text(script, transfer)}", liters_text(transfer.liters)])
   }
 
-  var status = "complete"
+  var status = "complete", books = ""
   if snapshot.total() is some(total) {
     rows.push(["  total", liters_text(total)])
+    books = books_text(script, snapshot)
   } else {
     status = "INCOMPLETE, no part from {snapshot.missing().map(site => site.name).join(", ")}"
   }
 
   var text = "snapshot {snapshot_name(snapshot.id)}: {status}\n"
   for site in snapshot.missing() { text.add("  {holdup_text(firm, snapshot.id, site)}\n") }
-  text + unicode.format_table(rows, [:left, :right])
+  text + unicode.format_table(rows, [:left, :right]) + books
+}
+
+// The line that explains a total, or nothing if the snapshot counts no entries.
+fn books_text(script: Script, snapshot: Snapshot) -> Text {
+  pressed = snapshot.booked(:press)
+  bottled = snapshot.booked(:bottle)
+  wasted = snapshot.booked(:waste)
+  if pressed == 0 and bottled == 0 and wasted == 0 { return "" }
+
+  "  books: {liters_text(script.stock)} opening + {liters_text(pressed)} pressed"
+    + " - {liters_text(bottled)} bottled - {liters_text(wasted)} wasted\n"
 }
 
 // Why the starter has no part from this site.

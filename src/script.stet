@@ -9,11 +9,11 @@ pub data Step { line_number: Size, action: Action }
 
 pub type Script {
   pub readonly seed: Int? = none,
+  pub readonly stock: Liters = 0,  // the opening stock
   pub readonly steps: List<Step> = [],
   tanks: Map<Text, Tank> = Map(),
   names: [List<Text>; 3] = [[], [], []],
   openings: [List<Liters>; 3] = [[], [], []],
-  stock: Liters = 0,
   pressed: Liters = 0,  // by all the `press` lines so far
 }
 

@@ -1,5 +1,5 @@
 // A snapshot, and the part of it that each site records.
-import ./books { Books }
+import ./books { Books, EntryKind }
 import ./stock { Liters, Site, Slot, Transfer }
 
 // Each site numbers the snapshots that it starts from 1, so any number of them can overlap.
@@ -70,7 +70,19 @@ pub fn Snapshot.total(self) -> Int? {
   (try @part(:mill)).liters() + (try @part(:farm)).liters() + (try @part(:bottler)).liters()
 }
 
+// The oil that its parts count as pressed, as bottled or as wasted.
+pub fn Snapshot.booked(self, kind: EntryKind) -> Int {
+  (@mill?.books.liters(kind) else 0)
+    + (@farm?.books.liters(kind) else 0)
+    + (@bottler?.books.liters(kind) else 0)
+}
+
 // The oil that its parts count as pressed, less what they count as bottled and wasted.
 pub spec fn Snapshot.gain(self) -> Int {
   (@mill?.books.gain() else 0) + (@farm?.books.gain() else 0) + (@bottler?.books.gain() else 0)
+}
+
+pub proof fn the_books_explain_the_gain(snapshot: Snapshot) {
+  claim snapshot.gain()
+    == snapshot.booked(:press) - snapshot.booked(:bottle) - snapshot.booked(:waste)
 }
