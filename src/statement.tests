@@ -1,0 +1,87 @@
+import ./helpers { entry }
+import ./simulation { Command, Simulation }
+
+fn firm_after(commands: List<Command>) -> Simulation {
+  var firm = Simulation.new(Cluster.new([900, 0], [500], [100]), 0)
+  for command in commands {
+    firm.run(command, (_, _) => {})
+  }
+
+  firm
+}
+
+fn named(starter: Site, number: Size) -> SnapshotName {
+  SnapshotName { text: "{starter.name}-{number}", id: SnapshotId { starter, number } }
+}
+
+fn between(firm: Simulation, first: SnapshotName?, second: SnapshotName) -> Statement {
+  reconcile(firm.cluster, Period { first, second })
+}
+
+test "a statement sums what's new by kind, and then by site and tank" {
+  firm = firm_after([
+    :book(entry(:press, :mill, 1000)),
+    :snapshot(:farm),
+    :wait(5),
+    :book(entry(:waste, :bottler, 1)),
+    :book(entry(:bottle, :bottler, 20)),
+    :book(entry(:press, :mill, 300, index: 1)),
+    :book(entry(:waste, :mill, 2, index: 1)),
+    :book(entry(:bottle, :bottler, 30)),
+    :book(entry(:waste, :farm, 0)),
+    :snapshot(:mill),
+    :wait(5),
+  ])
+  rows: List<Entry> = [
+    entry(:press, :mill, 300, index: 1),
+    entry(:bottle, :bottler, 50),
+    entry(:waste, :mill, 2, index: 1),
+    entry(:waste, :bottler, 1),
+  ]
+  expect between(firm, named(:farm, 1), named(:mill, 1))
+    == Statement { first_total: 2500, rows, second_total: 2747 }
+  expect between(firm, none, named(:mill, 1)) == Statement {
+    first_total: 1500,
+    rows: [entry(:press, :mill, 1000)] + rows,
+    second_total: 2747,
+  }
+}
+
+test "entries that cancel out still put two snapshots in order" {
+  firm = firm_after([
+    :snapshot(:farm),
+    :wait(5),
+    :book(entry(:waste, :bottler, 7)),
+    :book(entry(:press, :mill, 10)),
+    :book(entry(:waste, :mill, 10)),
+    :snapshot(:farm),
+    :wait(5),
+  ])
+  expect between(firm, named(:farm, 2), named(:farm, 1)) fails Objection.out_of_order(:mill)
+}
+
+test "the first snapshot has to be started and complete, and then the second" {
+  firm = firm_after([:snapshot(:farm), :wait(5), :snapshot(:farm), :snapshot(:mill)])
+  complete = named(:farm, 1)
+  stuck = named(:farm, 2)
+  unknown = named(:farm, 3)
+  expect between(firm, unknown, stuck) fails Objection.not_started(SnapshotName {
+    text: "farm-3",
+    ..,
+  })
+
+  expect between(firm, stuck, unknown) fails Objection.incomplete(SnapshotName {
+    text: "farm-2",
+    ..,
+  })
+
+  expect between(firm, complete, unknown) fails Objection.not_started(SnapshotName {
+    text: "farm-3",
+    ..,
+  })
+
+  expect between(firm, complete, stuck) fails Objection.incomplete(SnapshotName {
+    text: "farm-2",
+    ..,
+  })
+}
