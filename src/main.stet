@@ -1,6 +1,6 @@
 // oilsnap [SCRIPT] [--seed N] [--trace]
 //
-// Plays a script of transfers, snapshots and faults, and prints the snapshots.
+// Plays a script of transfers, entries, snapshots and faults, and prints snapshots and statements.
 import cli
 import io
 import system
@@ -8,6 +8,7 @@ import ./cluster { Cluster }
 import ./report
 import ./script { Script }
 import ./simulation { Event, Simulation }
+import ./statement { Period }
 import ./timeline
 
 // Simulates a mill, a tank farm and a bottler that count their oil without stopping work.
@@ -33,15 +34,27 @@ fn play(plan: Script, seed: Int, is_tracing: Bool) uses Console {
   for step in plan.steps {
     match step.action {
       :show => print_snapshots(plan, firm, "At tick {firm.now}")
+      :reconcile(period) => print_statement(plan, firm, period) catch objection {
+        print_refusal(step.line_number, report.objection_text(period, objection))
+      }
       :command(command) => firm.run(command, (tick, event) => {
         if is_tracing { print_event(plan, tick, event) }
       }) catch refusal {
-        Console.print("line {step.line_number} is refused: {report.refusal_text(plan, refusal)}")
+        print_refusal(step.line_number, report.refusal_text(plan, refusal))
       }
     }
   }
 
   print_snapshots(plan, firm, "At the end, tick {firm.now}")
+}
+
+fn print_refusal(line_number: Size, reason: Str) {
+  Console.print("line {line_number} is refused: {reason}")
+}
+
+fn print_statement(plan: Script, firm: Simulation, period: Period) {
+  figures = statement.reconcile(firm.cluster, period)
+  Console.print(report.statement_text(plan, period, figures).trim_end())
 }
 
 fn print_event(plan: Script, tick: Int, event: Event) {

@@ -3,6 +3,7 @@ import unicode
 import ./script { Script }
 import ./simulation { Refusal, Simulation }
 import ./snapshot { Snapshot, SnapshotId }
+import ./statement { Objection, Period, Statement }
 import ./stock { Site, Tank, Transfer }
 
 pub fn snapshot_name(id: SnapshotId) -> Text { "{id.starter.name}-{id.number}" }
@@ -67,6 +68,36 @@ fn holdup_text(firm: Simulation, id: SnapshotId, site: Site) -> Text {
 
 fn site_text(firm: Simulation, site: Site) -> Text {
   if firm.is_up(site) { site.name } else { "{site.name} (down)" }
+}
+
+pub fn statement_text(script: Script, period: Period, statement: Statement) -> Text {
+  first_label: Text = if period.first is some(name) {
+    "total of {name.text}"
+  } else {
+    "opening stock"
+  }
+
+  var rows: List<List<Text>> = [["  {first_label}", liters_text(statement.first_total)]]
+  for row in statement.rows {
+    rows.push(["  {row.kind.past} {script.name_of(row.tank)}", liters_text(row.change())])
+  }
+
+  rows.push(["  total of {period.second.text}", liters_text(statement.second_total)])
+  "== From {first_name(period)} to {period.second.text}\n"
+    + unicode.format_table(rows, [:left, :right])
+}
+
+fn first_name(period: Period) -> Str {
+  if period.first is some(name) { name.text } else { "opening" }
+}
+
+pub fn objection_text(period: Period, objection: Objection) -> Text {
+  match objection {
+    :not_started(name) => "there's no snapshot called {name.text}"
+    :incomplete(name) => "{name.text} is incomplete"
+    :out_of_order(site) =>
+      "the {site.name} recorded {first_name(period)} after {period.second.text}"
+  }
 }
 
 pub fn refusal_text(script: Script, refusal: Refusal) -> Text {

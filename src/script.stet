@@ -2,9 +2,12 @@
 import ./books { Entry, EntryKind }
 import ./network { Change, Kind, Mishap, Percent, Span, Ticks, Traffic }
 import ./simulation { Command, CrashPoint, Crashes }
+import ./snapshot { SnapshotId }
+import ./statement { Period, SnapshotName }
 import ./stock { Liters, Site, Tank, Transfer }
 
-pub type Action = command(Command) | show
+// A period is boxed so that it doesn't make every step of a long script larger.
+pub type Action = command(Command) | show | reconcile(Box<Period>)
 pub data Step { line_number: Size, action: Action }
 
 pub type Script {
@@ -51,6 +54,8 @@ fn Script.read_line(edit self, line_number: Size, words: [Str]) {
     }
     ["tank", name, liters] => @add_tank(name, parse_liters(liters))
     ["show"] => @steps.push(Step { line_number, action: :show })
+    ["reconcile", first, second] =>
+      @steps.push(Step { line_number, action: :reconcile(Box.of(parse_period(first, second))) })
     else => {
       command = @parse_command(words)
       if command is :book(entry) and entry.kind is :press { @add_pressing(entry.liters) }
@@ -128,27 +133,28 @@ fn parse_change(words: [Str]) -> Change {
 }
 
 table form_of(keyword: Str) -> Str? {
-  "seed"     => "seed NUMBER"
-  "tank"     => "tank SITE.NAME LITERS"
-  "send"     => "send TANK TANK LITERS"
-  "press"    => "press TANK LITERS"
-  "bottle"   => "bottle TANK LITERS"
-  "waste"    => "waste TANK LITERS"
-  "snapshot" => "snapshot SITE"
-  "wait"     => "wait TICKS"
-  "show"     => "nothing after show"
-  "loss"     => "loss N%"
-  "repeats"  => "repeats N%"
-  "delays"   => "delays TICKS..TICKS"
-  "crashes"  => "crashes N% for TICKS..TICKS"
-  "lose"     => "lose KIND SITE SITE"
-  "repeat"   => "repeat KIND SITE SITE"
-  "delay"    => "delay KIND SITE SITE TICKS"
-  "cut"      => "cut SITE SITE"
-  "mend"     => "mend SITE SITE"
-  "crash"    => "crash SITE, which may end with before saving or before sending"
-  "restart"  => "restart SITE"
-  else       => none
+  "seed"      => "seed NUMBER"
+  "tank"      => "tank SITE.NAME LITERS"
+  "send"      => "send TANK TANK LITERS"
+  "press"     => "press TANK LITERS"
+  "bottle"    => "bottle TANK LITERS"
+  "waste"     => "waste TANK LITERS"
+  "snapshot"  => "snapshot SITE"
+  "wait"      => "wait TICKS"
+  "show"      => "nothing after show"
+  "reconcile" => "reconcile SNAPSHOT SNAPSHOT"
+  "loss"      => "loss N%"
+  "repeats"   => "repeats N%"
+  "delays"    => "delays TICKS..TICKS"
+  "crashes"   => "crashes N% for TICKS..TICKS"
+  "lose"      => "lose KIND SITE SITE"
+  "repeat"    => "repeat KIND SITE SITE"
+  "delay"     => "delay KIND SITE SITE TICKS"
+  "cut"       => "cut SITE SITE"
+  "mend"      => "mend SITE SITE"
+  "crash"     => "crash SITE, which may end with before saving or before sending"
+  "restart"   => "restart SITE"
+  else        => none
 }
 
 fn Script.parse_transfer(self, source_name: Str, target_name: Str, liters: Str) -> Transfer {
@@ -176,6 +182,31 @@ fn parse_plan(kind: Str, from: Str, to: Str, mishap: Mishap) -> Change {
   }
 
   :plan(traffic, mishap)
+}
+
+fn parse_period(first: Str, second: Str) -> Period {
+  Period {
+    first: if first == "opening" { none } else { parse_snapshot_name(first) },
+    second: parse_snapshot_name(second),
+  }
+}
+
+fn parse_snapshot_name(word: Str) -> SnapshotName {
+  (site_name, number) = word.cut('-')
+  digits = (number else "").trim_start_chars("0")
+  if Site.from_name(site_name) is some(starter)
+      and not digits.is_empty()
+      and digits.bytes.all(byte => byte.is_digit()) {
+    id: SnapshotId? = if digits.parse_digits(10) is some(whole) and Size.of(whole) is some(size) {
+      SnapshotId { starter, number: size }
+    } else {
+      none
+    }
+
+    return SnapshotName { text: "{site_name}-{digits}", id }
+  }
+
+  expected("a snapshot such as farm-1", word)
 }
 
 fn parse_site(word: Str) -> Site {

@@ -99,6 +99,7 @@ test "a command with a word too many is told its form" {
     "waste TANK LITERS",
     "snapshot SITE",
     "wait TICKS",
+    "reconcile SNAPSHOT SNAPSHOT",
     "loss N%",
     "repeats N%",
     "delays TICKS..TICKS",
@@ -164,4 +165,30 @@ test "the opening stock and all the pressings have to fit, even those that would
   expect mistake("{full}\npress mill.vat 0") == "no mistake"
   expect mistake("{full}\npress mill.vat 1\npress mill.vat 1") == "5: {too_much}"
   expect mistake("{full}\npress mill.vat {Int.max_value()}") == "5: {too_much}"
+}
+
+test "a snapshot's name is a site, a hyphen and a number from 1" {
+  name = each(
+    "farm",
+    "farm-",
+    "-1",
+    "shop-1",
+    "Farm-1",
+    "farm-0",
+    "farm-00",
+    "farm--1",
+    "farm-+1",
+    "farm-1x",
+    "farm-1-2",
+    "opening-1",
+  )
+  reason = "1: expected a snapshot such as farm-1, but found \"{name}\""
+  expect mistake("reconcile {name} mill-1") == reason
+  expect mistake("reconcile mill-1 {name}") == reason
+}
+
+test "only the first name may be opening" {
+  expect mistake("reconcile opening bottler-10") == "no mistake"
+  expect mistake("reconcile {each("farm-1", "opening")} opening")
+    == `1: expected a snapshot such as farm-1, but found "opening"`
 }
