@@ -1,6 +1,8 @@
 // Checks snapshots against an auditor who sees every site at once, and knows nothing of markers or
-// message numbers. It notes when each site records, and when each transfer leaves and arrives.
+// message numbers. It notes when each site records, when each transfer leaves and arrives, and
+// what's been booked.
 import random
+import ./books { Entry, EntryKind }
 import ./cluster { Cluster, PacketId }
 import ./snapshot { SnapshotId }
 import ./stock { Liters, Site, Slot, Tank, Transfer, neighbor }
@@ -9,6 +11,7 @@ type TankIndex = Int where 0 <= it < 2
 
 type Step =
   | send(from: Site, Slot, source: TankIndex, target: TankIndex)
+  | book(EntryKind, Site, TankIndex, liters: u8)
   | start(Site)
   | transmit(Site, Slot)
   | deliver(choice: u8)
@@ -18,7 +21,7 @@ type Step =
   | crash(Site)
 
 data Shipment { transfer: Transfer, left: Int, arrived: Int? }
-data Recording { time: Int, levels: List<Liters> }
+data Recording { time: Int, levels: List<Liters>, entries: List<Entry> }
 
 type Audit {
   cluster: Cluster,
@@ -26,6 +29,7 @@ type Audit {
   time: Int = 0,
   levels: Map<Site, List<Liters>>,
   shipments: List<Shipment> = [],  // the nth is of n liters, so a tank's rise says which arrived
+  entries: List<Entry> = [],
   started: List<SnapshotId> = [],
   recordings: Map<(SnapshotId, Site), Recording> = Map(),
 }
@@ -45,6 +49,7 @@ fn Audit.apply(edit self, step: Step) {
   match step {
     :send(from, slot, source, target) =>
       @send(Tank { site: from, index: source }, Tank { site: neighbor(from, slot), index: target })
+    :book(kind, site, index, liters) => @book(Entry { kind, tank: Tank { site, index }, liters })
     :start(site) => @started.push(@cluster.start_snapshot(site))
     :transmit(site, slot) => @in_flight.append(@cluster.transmit(site, slot, 2))
     :deliver(choice) => if @pick(choice) is some(id) { _ = @cluster.deliver(id) }
@@ -73,6 +78,27 @@ fn Audit.send(edit self, source: Tank, target: Tank) {
   @shipments.push(Shipment { transfer, left: @time, arrived: none })
 }
 
+fn change_of(entry: Entry) -> Int {
+  if entry.kind is :press { entry.liters } else { -entry.liters }
+}
+
+fn Audit.book(edit self, entry: Entry) {
+  edit level = @levels[entry.tank.site][entry.tank.index]
+  if level + change_of(entry) < 0 {
+    expect @cluster.book(entry) fails _
+    return
+  }
+
+  @cluster.book(entry)
+  level += change_of(entry)
+  @entries.push(entry)
+}
+
+// The opening stock, and the entries that each site had made when it recorded.
+fn Audit.expected_total(self, id: SnapshotId) -> Int {
+  opening_stock + Site.all.sum(site => @recordings[(id, site)].entries.sum(change_of))
+}
+
 fn Audit.observe(edit self, site: Site) {
   ledger = @cluster.node(site).ledger
   for index, level in ledger.levels {
@@ -86,7 +112,8 @@ fn Audit.observe(edit self, site: Site) {
 
   for id in @started {
     if ledger.recordings.has(id) and not @recordings.has((id, site)) {
-      @recordings[(id, site)] = Recording { time: @time, levels: @levels[site] }
+      entries = @entries.filter(entry => entry.tank.site == site)
+      @recordings[(id, site)] = Recording { time: @time, levels: @levels[site], entries }
     }
   }
 }
@@ -113,9 +140,13 @@ fn Audit.check(self, id: SnapshotId) {
     listed = part.cuts.flat_map(cut => copy cut.in_transit())
     expect listed.sorted_by(transfer => transfer.liters) == in_transit
     expect part.levels == recording.levels
+    for kind in EntryKind.all {
+      expect part.books.liters(kind)
+        == recording.entries.filter(entry => entry.kind == kind).sum(entry => entry.liters)
+    }
   }
 
-  expect snapshot.total() is none or snapshot.total() == opening_stock
+  expect snapshot.total() is none or snapshot.total() == @expected_total(id)
 }
 
 // Lets everything through for a while, and expects all the work to finish.
@@ -137,7 +168,7 @@ fn Audit.finish(edit self) {
   expect @shipments.all(shipment => shipment.arrived is not none)
   for id in @started {
     @check(id)
-    expect @cluster.snapshot(id).total() == opening_stock
+    expect @cluster.snapshot(id).total() == @expected_total(id)
   }
 
   for site in Site.all {
@@ -174,11 +205,19 @@ fn random_step(edit rng: random.Rng) -> Step {
   }
 }
 
+fn random_entry(edit rng: random.Rng) -> Step {
+  :book(EntryKind.all[rng.below(3)], Site.all[rng.below(3)], rng.below(2), u8(rng.below(40)))
+}
+
 test "so do those of long runs, in which snapshots overlap" {
   var finished_amid_faults = 0
   for seed in 0..30 {
-    var audit = Audit.new(), rng = random.new(seed)
-    for _ in 0..1500 { audit.apply(random_step(edit rng)) }
+    var audit = Audit.new(), rng = random.new(seed), entry_rng = random.new(~seed)
+    for _ in 0..1500 {
+      audit.apply(random_step(edit rng))
+      if entry_rng.below(16) == 0 { audit.apply(random_entry(edit entry_rng)) }
+    }
+
     finished_amid_faults += audit.started.count(
       id => audit.cluster.snapshot(id).total() is not none
     )

@@ -3,9 +3,13 @@
 import ./helpers { tanks }
 
 const sites: List<Text> = ["mill", "farm", "bottler"]
+const kinds: List<Text> = ["pressed", "bottled", "wasted"]
+const opening_stock = tanks.sum(tank => tank.1)
 
 // Times are positions in the trace.
 data Shipment { source: Text, target: Text, left: Int, arrived: Int? }
+
+data Booking { site: Text, kind: Text, tank: Text, change: Int, time: Int }
 
 data Count {
   recorded: Map<Text, Int> = Map(),    // when each site did
@@ -16,6 +20,7 @@ data Count {
 type Books {
   script: List<Text>,
   shipments: Map<Int, Shipment> = Map(),  // by liters, which is also the line in the script
+  bookings: List<Booking> = [],
   counts: Map<Text, Count> = Map(),
   down: Set<Text> = Set(),
 }
@@ -23,12 +28,23 @@ type Books {
 // The lines that a `random_script` should print without --trace, with single spaces.
 pub fn expected_lines(script: Str, trace: Str) -> List<Text> {
   var books = Books { script: script.lines().map(line => "{line}") }, lines = List<Text>()
+  var requests = List
+    .filled_by(books.script.size, at => at)
+    .filter(at => books.script[at].starts_with("reconcile"))
   for time, line in trace.lines() {
+    // The trace says only when the next `reconcile` was reached, and not what it should print.
+    if requests.first() is some(at)
+        and (line.starts_with("== From") or line.starts_with("line {at + 1} ")) {
+      lines += books.statement(requests.remove(0) + 1)
+      continue
+    }
+
     if line.starts_with("[") { books.enter(time, line.words().list()[1..]) }
     if line.starts_with("line ") { lines.push(line) }
     if line.starts_with("== ") { lines += books.report(line.cut(':').0) }
   }
 
+  expect requests.is_empty()
   lines
 }
 
@@ -46,6 +62,9 @@ fn Books.enter(edit self, time: Int, words: [Str]) {
         @shipments[liters].arrived = time
       }
     }
+    [site, "presses", amount, "L", tank] => @book(time, site, "pressed", tank, amount)
+    [site, "bottles", amount, "L", tank] => @book(time, site, "bottled", tank, "-{amount}")
+    [site, "wastes", amount, "L", tank] => @book(time, site, "wasted", tank, "-{amount}")
     [site, "records", "its", "tanks", "for", name] => {
       edit count = @counts.get_or_insert(name, Count {})
       expect not count.recorded.has(site)
@@ -66,6 +85,75 @@ fn Books.enter(edit self, time: Int, words: [Str]) {
   }
 }
 
+fn Books.book(edit self, time: Int, site: Str, kind: Str, tank: Str, amount: Str) {
+  change = amount.to_int() else panic("an entry is of under 1,000 liters")
+  if change != 0 {
+    @bookings.push(Booking { site, kind, tank: tank[1..tank.size - 1], change, time })
+  }
+}
+
+// Whether a complete snapshot, or the opening stock, counts an entry.
+fn Books.is_counted(self, booking: Booking, name: Str) -> Bool {
+  name != "opening" and booking.time < @counts[name].recorded[booking.site]
+}
+
+fn Books.total(self, name: Str) -> Int {
+  opening_stock
+    + @bookings.filter(booking => @is_counted(booking, name)).sum(booking => booking.change)
+}
+
+fn Books.explanation(self, name: Str) -> List<Text> {
+  counted = @bookings.filter(booking => @is_counted(booking, name))
+  if counted.is_empty() { return [] }
+
+  terms = kinds.map(kind => {
+    liters = counted.filter(booking => booking.kind == kind).sum(booking => booking.change.abs())
+    "{liters.with_commas()} L {kind}"
+  })
+
+  ["books: {opening_stock.with_commas()} L opening + {terms.join(" - ")}"]
+}
+
+fn Books.statement(self, line_number: Int) -> List<Text> {
+  [_, first, second] = @script[line_number - 1].words().list() else panic("it names two")
+  if @objection(first, second) is some(reason) {
+    return ["line {line_number} is refused: {reason}"]
+  }
+
+  new = @bookings.filter(
+    booking => @is_counted(booking, second) and not @is_counted(booking, first)
+  )
+  label: Text = if first == "opening" { "opening stock" } else { "total of {first}" }
+  var rows: List<(Text, Int)> = [(label, @total(first))]
+  for kind in kinds {
+    for (tank, _) in sites.flat_map(site => tanks.filter(own => own.0.starts_with(site))) {
+      change = new
+        .filter(booking => booking.kind == kind and booking.tank == tank)
+        .sum(booking => booking.change)
+      if change != 0 { rows.push(("{kind} {tank}", change)) }
+    }
+  }
+
+  expect rows.sum(row => row.1) == @total(second)
+  rows.push(("total of {second}", @total(second)))
+  ["== From {first} to {second}"] + rows.map(row_text)
+}
+
+fn Books.objection(self, first: Str, second: Str) -> Text? {
+  for name in [first, second] {
+    if name == "opening" { continue }
+    count = @counts.get(name) else return "there's no snapshot called {name}"
+    if count.parts.size < 3 { return "{name} is incomplete" }
+  }
+
+  lost =
+    @bookings.filter(booking => @is_counted(booking, first) and not @is_counted(booking, second))
+  site = try sites.first_where(site => lost.any(booking => booking.site == site))
+  "the {site} recorded {first} after {second}"
+}
+
+fn row_text(row: (Text, Int)) -> Text { "{row.0} {row.1.with_commas()} L" }
+
 fn Count.awaited_by(self, site: Str) -> List<Text> {
   sites.filter(sender => sender != site and not @markers.has((site, sender)))
 }
@@ -84,13 +172,14 @@ fn Books.report(self, heading: Str) -> List<Text> {
 
     var rows = @rows(count)
     if missing.is_empty() {
-      expect rows.sum(row => row.1) == tanks.sum(tank => tank.1)
-      rows.push(("total", tanks.sum(tank => tank.1)))
+      expect rows.sum(row => row.1) == @total(name)
+      rows.push(("total", @total(name)))
     }
 
     lines.push("snapshot {name}: {status}")
     lines += missing.map(site => @reason(count, site, starter: name.cut('-').0))
-    lines += rows.map(((label, liters)) => "{label} {liters.with_commas()} L")
+    lines += rows.map(row_text)
+    if missing.is_empty() { lines += @explanation(name) }
   }
 
   lines
@@ -136,6 +225,10 @@ fn Books.change(self, tank: Str, time: Int) -> Int {
   for liters, oil in @shipments {
     if oil.source == tank and oil.left < time { change -= liters }
     if oil.target == tank and oil.had_arrived(time) { change += liters }
+  }
+
+  for booking in @bookings {
+    if booking.tank == tank and booking.time < time { change += booking.change }
   }
 
   change

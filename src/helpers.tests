@@ -29,7 +29,13 @@ pub const tanks: List<(Text, Int)> = [
 pub fn random_script(seed: Int) -> Text {
   var rng = random.new(seed), lines: List<Text> = ["seed {seed}"]
   for (name, liters) in tanks { lines.push("tank {name} {liters}") }
-  for _ in 0..300 { lines.push(random_line(lines.size + 1, edit rng)) }
+  var books_rng = random.new(~seed)
+  for _ in 0..300 {
+    lines.push(random_line(lines.size + 1, edit rng))
+    if books_rng.below(4) == 0 {
+      lines.push(random_bookkeeping(lines.size + 1, edit books_rng))
+    }
+  }
 
   lines += ["loss 0%", "repeats 0%", "delays 1", "crashes 0% for 1"]
   lines += ["mend mill farm", "mend mill bottler", "mend farm bottler"]
@@ -68,6 +74,22 @@ fn random_line(number: Int, edit rng: random.Rng) -> Text {
     88..=89 => "show"
     else => "restart {site.name}"
   }
+}
+
+fn random_bookkeeping(number: Int, edit rng: random.Rng) -> Text {
+  liters = [0, 5, 5, number][rng.below(4)]  // so that some entries are empty, and some cancel out
+  match rng.below(25) {
+    0..=3 => "press {random_tank(:mill, edit rng)} {liters}"
+    4..=7 => "bottle {random_tank(:bottler, edit rng)} {liters}"
+    8..=14 => "waste {random_tank(Site.all[rng.below(3)], edit rng)} {liters}"
+    15..=16 => "reconcile opening {random_snapshot(number, edit rng)}"
+    else => "reconcile {random_snapshot(number, edit rng)} {random_snapshot(number, edit rng)}"
+  }
+}
+
+// A snapshot that has probably been started by this line.
+fn random_snapshot(line_number: Int, edit rng: random.Rng) -> Text {
+  "{Site.all[rng.below(3)].name}-{rng.between(1, 1 + line_number / 150)}"
 }
 
 fn random_tank(site: Site, edit rng: random.Rng) -> Text {

@@ -280,11 +280,37 @@ test "those reports give every kind of reason, with sites up and down" with scen
   })
 }
 
-test "showing the snapshots changes nothing in the run" (seed: Int) with scenarios {
+test "they also have every kind of row in a statement, and of refusal" with scenarios {
+  with_tool(() => {
+    // It takes many runs to find two snapshots with none of the mill's entries between them.
+    var printed = ""
+    for seed in 0..100 {
+      printed.add(run_command("", input: random_script(seed)).stdout)
+    }
+
+    for words in [
+      "\n  books: ",
+      "\n  opening stock ",
+      "\n  pressed mill.",
+      "\n  bottled bottler.",
+      "\n  wasted farm.",
+      "is refused: there's no snapshot called ",
+      " is incomplete\n",
+      "is refused: the mill recorded ",
+      "is refused: the farm recorded ",
+      "is refused: the bottler recorded ",
+    ] {
+      expect printed.contains(words)
+    }
+  })
+}
+
+test "showing or reconciling snapshots changes nothing in the run" (seed: Int) with scenarios {
   shown = random_script(seed)
   with_tool(() => {
     with_shows = run_command("--trace", input: shown).stdout
-    without = run_command("--trace", input: shown.replace("show", "")).stdout
+    without =
+      run_command("--trace", input: shown.replace("show", "").replace("reconcile", "#")).stdout
     expect with_shows.lines().filter(is_event) == without.lines().filter(is_event)
     expect with_shows.cut_text("== At the end").1 == without.cut_text("== At the end").1
   })

@@ -7,10 +7,12 @@ import ./link { Message }
 import ./node { Arrival }
 import ./script
 import ./simulation { Command, CrashPoint, Crashes, Event, Refusal, Simulation }
+import ./snapshot { SnapshotId }
 import ./stock { Liters, Site, Transfer }
 
 data Watched {
   levels: List<Liters>,
+  gain: Int = 0,  // by its entries
   is_down: Bool = false,
   restarts_between: (Int, Int)? = none,  // ticks, if it's down by chance
   ledger_while_down: Ledger? = none,
@@ -25,7 +27,8 @@ type Watcher {
   crashes: Crashes? = none,
   on_the_wire: List<(Int, Packet)> = [],  // with the tick when each is due
   on_its_way: List<Transfer> = [],
-  rare: Set<Text> = Set(),  // the cases that this run has reached
+  gains: Map<SnapshotId, Int> = Map(),  // by the entries that each should count
+  rare: Set<Text> = Set(),              // the cases that this run has reached
 }
 
 fn Watcher.run(edit self, command: Command) {
@@ -92,10 +95,14 @@ fn Watcher.follow_event(edit self, tick: Int, event: Event) {
       @on_its_way.push(transfer)
     }
     :booked(entry) => {
-      edit level = @sites[entry.tank.site].levels[entry.tank.index]
-      if entry.kind is :press { level += entry.liters } else { level -= entry.liters }
+      change = if entry.kind is :press { entry.liters } else { -entry.liters }
+      @sites[entry.tank.site].levels[entry.tank.index] += change
+      @sites[entry.tank.site].gain += change
     }
-    :recorded(site, _) => expect not @sites[site].is_down
+    :recorded(site, id) => {
+      expect not @sites[site].is_down
+      @gains.get_or_insert(id, 0) += @sites[site].gain
+    }
     :sent(packet, fate) => {
       expect not @sites[packet.from].is_down and not @sites[packet.from].planned.has(:sending)
       match fate {
@@ -120,7 +127,12 @@ fn Watcher.follow_event(edit self, tick: Int, event: Event) {
     :restarted(site) => {
       edit watched = @sites[site]
       expect watched.restarts_between is some((earliest, latest)) and earliest <= tick <= latest
-      watched = Watched { levels: watched.levels, planned: watched.planned, saved: watched.saved }
+      watched = Watched {
+        levels: watched.levels,
+        gain: watched.gain,
+        planned: watched.planned,
+        saved: watched.saved,
+      }
     }
   }
 }
@@ -200,7 +212,8 @@ fn watch(seed: Int) -> Set<Text> {
   }
 
   expect watcher.on_its_way.is_empty() and watcher.on_the_wire.is_empty()
-  expect watcher.firm.snapshots().all(snapshot => snapshot.total() == 11_010)
+  expect watcher.firm.snapshots()
+    .all(snapshot => snapshot.total() == 11_010 + watcher.gains[snapshot.id])
   watcher.rare
 }
 
