@@ -70,3 +70,38 @@ for reason in \
   'bottler (down) has not recorded'; do
   [ "$(grep -cxF "  $reason" out)" = 100000 ] || { echo "expected in each: $reason"; exit 1; }
 done
+
+echo "a season of a million entries, with 10,000 snapshots each reconciled with its starter's last"
+awk 'BEGIN {
+  split("mill farm bottler", site)
+  for (s = 1; s <= 3; s++) for (t = 0; t < 5; t++) print "tank " site[s] ".t" t, 10000000
+  print "loss 10%\nrepeats 10%\ndelays 1..3"
+  for (i = 0; i < 1000000; i++) {
+    tank = ".t" int(i / 7) % 5
+    if (i % 3 == 0) print "press mill" tank, 1 + i % 50
+    if (i % 3 == 1) print "bottle bottler" tank, 1 + i % 40
+    if (i % 3 == 2) print "waste " site[1 + int(i / 3) % 3] tank, 1 + i % 4
+    if (i % 10 == 0) print "send mill" tank, "farm.t" i % 3, 7 "\nwait 1"
+    if (i % 100 < 99) continue
+    starter = site[1 + int(i / 100) % 3]
+    number = ++started[starter]
+    last = number == 1 ? "opening" : starter "-" (number - 1)
+    print "snapshot " starter "\nwait 200\nreconcile " last, starter "-" number
+  }
+}' > season
+timeout 60 "$PROGRAM" season > out || { echo "it exited with $?, where 124 means too slow"; exit 1; }
+
+# Each statement has to add up. The last snapshot is the mill's, so its statements, which follow on
+# from each other, have to come to all the entries in the script.
+awk '
+  function liters() { n = $(NF - 1); gsub(",", "", n); return n + 0 }
+  FILENAME == "season" { if ($1 ~ /^(press|bottle|waste)$/) unexplained += $3; next }
+  /refused|INCOMPLETE/ { print; failed = 1 }
+  /^== From/ { statements++; is_mills = $NF ~ /^mill/; getline; sum = liters(); next }
+  /^  (pressed|bottled|wasted) / {
+    sum += liters()
+    if (is_mills) unexplained -= $1 == "pressed" ? liters() : -liters()
+  }
+  /^  total of/ && sum != liters() { print FNR, sum; failed = 1 }
+  END { exit failed || statements != 10000 || unexplained != 0 }
+' season out
