@@ -9,9 +9,15 @@ pub table EntryKind | sign: Int | present: Str | past: Str {
 
 pub data Entry { kind: EntryKind, tank: Tank, liters: Liters }
 
+pub spec fn signed(kind: EntryKind, liters: Int) -> Int {
+  if kind is :press { liters } else { -liters }
+}
+
+pub spec fn change_by(entry: Entry) -> Int { signed(entry.kind, entry.liters) }
+
 // What an entry adds to the stock.
 pub fn Entry.change(self) -> Int {
-  claim result == if @kind is :press { @liters } else { -@liters }
+  claim result == change_by(self)
 
   @kind.sign * @liters
 }

@@ -2,7 +2,9 @@
 //
 // A snapshot counts the first so many entries of each site's journal, and has their sums. So a
 // statement is the difference of two snapshots' sums, and needs no look at the entries themselves.
-import ./books { Books, Entry, EntryKind }
+part proofs/statements
+
+import ./books { Books, Entry, EntryKind, change_by, oil_booked, signed }
 import ./cluster { Cluster }
 import ./snapshot { SnapshotId }
 import ./stock { Liters, Site, Tank }
@@ -25,8 +27,61 @@ pub type Objection =
 // One end of a statement, with each site's books.
 data Balance { total: Int, books: [Frozen<Books>; 3] }
 
+fn Balance.sums(self, kind: EntryKind, site: Site) -> [Liters] { @books[Int(site)].sums[Int(kind)] }
+
+// How many entries a site had made when it recorded a snapshot. The opening stock counts none.
+pub spec fn entries_before(cluster: Cluster, site: Site, name: SnapshotName?) -> Int {
+  if name is some(named)
+      and named.id is some(id)
+      and cluster.node(site).ledger.recordings.get(id) is some(part) {
+    part.books.entry_count
+  } else {
+    0
+  }
+}
+
 // Fails with an Objection.
 pub fn reconcile(cluster: Cluster, period: Period) -> Statement {
+  // The totals are the snapshots' own, and the rows lead from one to the other.
+  claim if succeeds {
+    if period.first is some(name) {
+      name.id is some(id) and cluster.snapshot(id).total() == result.first_total
+    } else {
+      result.first_total == cluster.opening_stock()
+    }
+  }
+
+  claim if succeeds {
+    period.second.id is some(id) and cluster.snapshot(id).total() == result.second_total
+  }
+
+  claim if succeeds {
+    result.first_total + result.rows.sum(row => change_by(row)) == result.second_total
+  }
+
+  // The rows have just the entries that each site made between its two recordings. So a statement
+  // that follows on from this one begins at the very entry where this one ends.
+  claim if succeeds {
+    every tank: Tank {
+      journal = cluster.journal(tank.site)
+      start = entries_before(cluster, tank.site, period.first)
+      end = entries_before(cluster, tank.site, period.second)
+      0 <= start <= end <= journal.size and every kind: EntryKind {
+        oil_booked(kind, tank, result.rows) == oil_booked(kind, tank, journal[start..end])
+      }
+    }
+  }
+
+  // Given complete snapshots, only an entry that the first counts and the second doesn't stops it.
+  claim if (period.first is none
+        or period.first?.id is some(id) and cluster.snapshot(id).total() is not none)
+      and period.second.id is some(second_id)
+      and cluster.snapshot(second_id).total() is not none {
+    succeeds == every site: Site {
+      entries_before(cluster, site, period.first) <= entries_before(cluster, site, period.second)
+    }
+  }
+
   first = if period.first is some(name) {
     balance_at(cluster, name)
   } else {
@@ -40,19 +95,26 @@ pub fn reconcile(cluster: Cluster, period: Period) -> Statement {
     }
   }
 
-  var rows = List<Entry>()
-  for kind in EntryKind.all {
-    for site in Site.all {
-      before = first.books[Int(site)].sums[Int(kind)]
-      after = second.books[Int(site)].sums[Int(kind)]
-      rows += rows_between(kind, site, before, after)
+  rows = rows_of_kind(:press, first, second)
+    + rows_of_kind(:bottle, first, second)
+    + rows_of_kind(:waste, first, second)
+  prove every tank: Tank {
+    every kind: EntryKind {
+      start = first.books[Int(tank.site)].entry_count
+      end = second.books[Int(tank.site)].entry_count
+      oil_booked(kind, tank, rows) == oil_booked(kind, tank, cluster.journal(tank.site)[start..end])
     }
+  } by {
+    growth_is_the_entries_between(cluster, first, second, kind, tank)
   }
 
   Statement { first_total: first.total, rows, second_total: second.total }
 }
 
 fn opening_balance(cluster: Cluster) -> Balance {
+  claim result.total == cluster.opening_stock() and result.is_true_of(cluster)
+  claim every site: Site { result.books[Int(site)].entry_count == 0 }
+
   mill = cluster.node(:mill).ledger.opening
   farm = cluster.node(:farm).ledger.opening
   bottler = cluster.node(:bottler).ledger.opening
@@ -68,6 +130,16 @@ fn opening_balance(cluster: Cluster) -> Balance {
 
 // Its figures come only from the parts that the starter has.
 fn balance_at(cluster: Cluster, name: SnapshotName) -> Balance {
+  claim succeeds == (name.id is some(id) and cluster.snapshot(id).total() is not none)
+  claim if succeeds {
+    name.id is some(id)
+      and cluster.snapshot(id).total() == result.total
+      and result.is_true_of(cluster)
+      and every site: Site {
+        result.books[Int(site)].entry_count == entries_before(cluster, site, name)
+      }
+  }
+
   id = name.id else fail Objection.not_started(name)
   if not cluster.node(id.starter).ledger.recordings.has(id) { fail Objection.not_started(name) }
 
@@ -81,10 +153,30 @@ fn balance_at(cluster: Cluster, name: SnapshotName) -> Balance {
   Balance { total, books: [mill.books, farm.books, bottler.books] }
 }
 
-// A row for each of a site's tanks whose sum of this kind has grown.
-fn rows_between(kind: EntryKind, site: Site, before: [Liters], after: [Liters]) -> List<Entry> {
+// A row for each tank whose sum of this kind has grown, in a snapshot's order.
+fn rows_of_kind(kind: EntryKind, first: Balance, second: Balance) -> List<Entry> {
+  proved require every site: Site { first.sums(kind, site).size == second.sums(kind, site).size }
+  claim result.sum(row => change_by(row)) == signed(kind, second.liters(kind) - first.liters(kind))
+  claim every other: EntryKind {
+    every tank: Tank {
+      oil_booked(other, tank, result)
+        == if other == kind { second.sum_for(kind, tank) - first.sum_for(kind, tank) } else { 0 }
+    }
+  }
+
+  rows_at(kind, :mill, first.sums(kind, :mill), second.sums(kind, :mill))
+    + rows_at(kind, :farm, first.sums(kind, :farm), second.sums(kind, :farm))
+    + rows_at(kind, :bottler, first.sums(kind, :bottler), second.sums(kind, :bottler))
+}
+
+fn rows_at(kind: EntryKind, site: Site, before: [Liters], after: [Liters]) -> List<Entry> {
+  proved require before.size == after.size
+  claim are_rows_for(kind, site, before, after, result)
+
   var rows = List<Entry>()
   for index, sum in after {
+    invariant are_rows_for(kind, site, before[..index], after[..index], rows)
+
     liters = sum - before[index]
     if liters != 0 {
       rows.push(Entry { kind, tank: Tank { site, index }, liters })
