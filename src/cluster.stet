@@ -151,7 +151,13 @@ pub spec fn Cluster.has_entered(self, before: Cluster, entry: Entry) -> Bool {
 pub fn Cluster.start_snapshot(edit self, site: Site) -> SnapshotId {
   claim result.starter == site and @has_recorded(site, result)
 
-  @nodes[Int(site)].start_snapshot()
+  id = @nodes[Int(site)].start_snapshot()
+
+  // These spare the prover a long search.
+  prove @node(site).ledger.follows((old self).node(site).ledger)
+  prove every slot: Slot { is_in_step(@nodes, site, neighbor(site, slot)) }
+  prove every slot: Slot { is_in_step(@nodes, neighbor(site, slot), site) }
+  id
 }
 
 pub fn Cluster.save_next(edit self, site: Site, slot: Slot) {
