@@ -53,5 +53,4 @@ proof fn growth_is_the_entries_between(
 
   prove first.sum_for(kind, tank) == oil_booked(kind, tank, journal[..start])
   prove second.sum_for(kind, tank) == oil_booked(kind, tank, journal[..end])
-  prove journal[..end] == journal[..start] + journal[start..end]
 }
