@@ -45,7 +45,8 @@ No question about the spec is open.
 - An entry is saved at once and sends no packet, so it never sets off a crash, planned or by chance.
   One of 0 liters is traced, and refused at a site that's down, but it counts for nothing. So it's
   never the reason that a statement is refused.
-- The `books:` line doesn't affect the width of the rows.
+- The `books:` line doesn't affect the width of the rows. A statement's rows are those pressed, then
+  bottled, then wasted, with tanks in a snapshot's order.
 - `reconcile` checks that the first snapshot has been started and is complete, then the second, and
   then that the first counts no entry that the second doesn't. For that it names the first of mill,
   farm and bottler that made such an entry, even if the entries cancel out.

@@ -2,7 +2,7 @@
 
 An olive oil producer's mill, tank farm and bottler count their stock while they go on sending each
 other oil. `oilsnap` simulates the three sites on a network that loses, delays and repeats messages
-and crashes them. It plays a script, and prints each snapshot.
+and crashes them. It plays a script, and prints each snapshot and statement.
 
     stet build
     tmp/main examples/late-marker.oil
@@ -22,6 +22,7 @@ Try these too:
     tmp/main examples/late-marker.oil --trace   # every packet, save and crash
     tmp/main examples/crash.oil                 # a snapshot that's incomplete until a restart
     tmp/main examples/storm.oil --seed 12       # the same script, with other luck
+    tmp/main examples/season.oil                # oil that's pressed, bottled and wasted
 
 With no file, it reads standard input. The same script and seed replay the same run. It exits with
 0 when the script was played, even if a snapshot is incomplete, and with 2 for a wrong script or
@@ -38,6 +39,26 @@ It has no total, and says whom to chase. With the bottler down from the start, i
 A site that has both markers "has finished, but its part has not reached" the starter. These lines
 say how all three sites stand now. Any figures below them are from the parts that the starter has.
 
+## The books
+`press`, `bottle` and `waste` make entries. A snapshot counts an entry just if the entry's own site
+made it before that site recorded. If it counts any that aren't of 0 liters, a complete snapshot
+explains its total by them:
+
+      books: 5,940 L opening + 1,200 L pressed - 300 L bottled - 15 L wasted
+
+`reconcile farm-1 farm-2` prints a statement of what the second counts and the first doesn't:
+
+    == From farm-1 to farm-2
+      total of farm-1       5,940 L
+      pressed mill.vat      1,200 L
+      bottled bottler.line   -300 L
+      wasted farm.north       -15 L
+      total of farm-2       6,825 L
+
+It has a row for each kind and tank whose sum isn't 0. The two may have different starters, or be the
+same snapshot, and their sites may be down. It's refused unless both are complete and the second
+counts every entry that the first does. Overlapping snapshots can fail that both ways round.
+
 ## Scripts
 A script has a command on each line, and `#` starts a comment. A line ends at LF, CR LF or a lone
 CR, in any mix. A SITE is `mill`, `farm` or `bottler`. Oil is in whole liters. Time is in ticks,
@@ -49,9 +70,13 @@ script says otherwise.
 | `seed 7` | Chooses the run's luck. It's 0 if it's left out |
 | `tank mill.press 900` | Declares a tank and its opening stock. `seed` and `tank` lines come first |
 | `send mill.press farm.north 120` | Sends oil to a tank at another site |
+| `press mill.vat 1200` | Adds oil to a tank at the mill |
+| `bottle bottler.line 300` | Takes oil from a tank at the bottler |
+| `waste farm.north 15` | Writes off lees or a spill, at any site |
 | `snapshot farm` | Starts a snapshot there. The farm's are called farm-1, farm-2 and so on |
 | `wait 10` | Lets time pass |
 | `show` | Prints the snapshots so far, as the end of the script does |
+| `reconcile farm-1 farm-2` | Prints the statement between two snapshots. The first may be `opening` |
 | `loss 30%`, `repeats 20%` | From now on, that share of packets is lost, and that share of the rest comes twice |
 | `delays 1..12` | From now on, a packet takes that long, in place of 1 tick |
 | `crashes 5% for 5..20` | From now on, a site that's about to save a message or send to a neighbor has that chance of crashing, and restarts after that long |
@@ -70,6 +95,9 @@ cut its link before it's sent, and `mend` the link when it should get through.
   a snapshot or first gets its marker, and sends each neighbor a marker. Oil that comes from a
   neighbor between then and that neighbor's marker was in transit. When it has both markers, it
   sends its part to the site that started the snapshot. Snapshots can overlap freely.
+- **Books** (src/books.stet) are a site's running sums of its entries, by kind and tank. It records
+  them with its tanks, and they reach the starter in its part. A statement (src/statement.stet) is
+  the difference of two snapshots' sums.
 - **Links** (src/node.stet) number transfers, markers and parts in one sequence. A message that
   comes early is held until its turn, a repeat is ignored, and what isn't acknowledged is resent.
 - **Crashes** take a site's memory, which has its held messages and its timers, and leave its
@@ -82,7 +110,9 @@ src/cluster.stet joins the three nodes, and src/simulation.stet and src/network.
 These hold for every order in which packets are delivered, lost or repeated and sites crash.
 
 **Snapshots**
-- A snapshot's total is exactly the opening stock.
+- A snapshot's total is exactly the opening stock, plus the oil that it counts as pressed, less what
+  it counts as bottled and wasted.
+- For each kind and tank, it counts just the entries that the site had made when it recorded.
 - Each tank's figure is what that tank held when its site recorded. A recording is never dropped or
   revised.
 - On each link, a snapshot lists as in transit just the transfers that left before the sender
@@ -99,27 +129,38 @@ These hold for every order in which packets are delivered, lost or repeated and 
 **Transfers**
 - A transfer is logged once and as it was given, on the link to the site that it names. No snapshot,
   packet or crash adds a transfer or takes one back.
-- Each tank holds its opening stock, less the oil that was sent from it, plus the oil that named it
-  and has been saved. The oil in the tanks and on its way always adds up to the opening stock.
+- Each tank holds its opening stock and what its entries come to, less the oil that was sent from it,
+  plus the oil that named it and has been saved. The oil in the tanks and on its way always adds up
+  to the opening stock, plus what's been pressed, less what's been bottled and wasted.
 - A site takes a neighbor's messages in order, and none twice. None counts as acknowledged until
   it's saved.
 
+**Entries and statements**
+- An entry is saved at once, as it was given, and at its own site alone. It queues no message, and
+  one of 0 liters isn't kept. No snapshot, packet or crash adds an entry or loses one.
+- A statement's two totals are those of the complete snapshots that it names, or the opening stock,
+  and its rows lead exactly from one to the other.
+- For each kind and tank, its rows come to just the entries that the site made between its two
+  recordings. So statements that follow on from each other count no entry twice, and skip none.
+- Between complete snapshots, it's refused just if the first counts an entry that the second doesn't.
+
 **The simulation**
 - A `send` is refused only if the sending site is down or its tank holds too little, whatever is
-  being counted and whether or not the other site is down. A `snapshot` is refused only at a site
-  that's down, and otherwise that site records its tanks. A refused command changes nothing.
+  being counted and whether or not the other site is down. An entry is refused only if its site is
+  down or it takes more than its tank holds. A `snapshot` is refused only at a site that's down, and
+  otherwise that site records its tanks. A refused command changes nothing.
 - A site that's down has no memory, whether it crashed by the script or by chance. Losing its memory
   leaves its ledger as it was.
 
 **Where the proofs stop.** They begin once the sites have their opening stock and a command has been
-read. They end at one snapshot's figures and reasons, before those are put into words and tanks get
-their names. They don't say that a message ever arrives, or that the program can't stop on a failed
-check. It checks as it runs that a snapshot's name isn't reused, that no neighbor sends its marker
-twice, that a packet is in flight when it's delivered, lost or repeated, and that tank numbers,
-acknowledgments and sums are in range.
+read. They end at one snapshot's or statement's figures and reasons, before those are put into words
+and tanks get their names. They don't say that a message ever arrives, or that the program can't stop
+on a failed check. It checks as it runs that a snapshot's name isn't reused, that no neighbor sends
+its marker twice, that a packet is in flight when it's delivered, lost or repeated, and that tank
+numbers, acknowledgments and sums are in range.
 
 The compiler also checks that playing a script uses no real clock and no luck but the seed's, and
-that showing a snapshot only reads the simulation.
+that showing a snapshot or a statement only reads the simulation.
 
 ## What's only tested
 - Once the sites are running and packets get through, every message is resent until it's saved. So
@@ -130,10 +171,13 @@ that showing a snapshot only reads the simulation.
   scripts' events (src/watcher.tests), and examples check the rates and times.
 - All that's printed, including that every snapshot is shown, that each figure stands beside the
   right tank's name, and that each missing site gets its one line, with ` (down)` where it belongs.
-  The reports of random scripts are compared with what a bookkeeper works out by name
-  (src/bookkeeper.tests).
+  So are the `books:` line, that a statement has one row for each sum that isn't 0, the order of its
+  rows, and which reason and site its refusal names. The reports of random scripts are compared with
+  what a bookkeeper works out by name (src/bookkeeper.tests).
 - Reading scripts and options, whatever the line ends, giving each site the script's opening stock,
-  and that a seed replays its run.
+  and that a seed replays its run. That includes where oil may be pressed and bottled, and the limit
+  on pressing that keeps every sum in range.
 - Resending stays quick, however long the backlog and however large a part is. Outages of a million
   ticks, with 200,000 transfers waiting or in transit, have to end within a minute (test/large.sh).
-- Large runs: a million transfers with nearly 10,000 snapshots take about 2 s and 300 MB.
+- Large runs: a million transfers with nearly 10,000 snapshots take about 2 s and 300 MB. A million
+  entries with 10,000 snapshots and statements take about 1 s and 150 MB.

@@ -5,6 +5,7 @@ examples=$(dirname "$0")/../examples
 
 "$PROGRAM" "$examples/late-marker.oil" | grep -q 'total  *5,940 L'
 "$PROGRAM" < "$examples/crash.oil" | grep -q 'INCOMPLETE, no part from bottler'
+"$PROGRAM" "$examples/season.oil" | grep -q 'total of farm-2  *6,825 L'
 
 # Whatever the seed, each snapshot that starts ends with the opening stock.
 for seed in $(seq 1 200); do
