@@ -26,8 +26,8 @@ No question about the spec is open.
    true at that moment. A complete snapshot has none.
 10. A snapshot counts an entry just if the entry's own site made it before that site recorded,
     whenever the snapshot was started.
-11. A complete snapshot's total is exactly the opening stock, plus the oil that it counts as pressed,
-    less what it counts as bottled and wasted, whatever is lost, late or crashes.
+11. A complete snapshot's total is exactly the opening stock, plus the oil that it counts as
+    pressed, less what it counts as bottled and wasted, whatever is lost, late or crashes.
 12. A statement's rows lead exactly from one complete snapshot's total, or the opening stock, to the
     other's. Statements that follow on from each other count no entry twice, and skip none. Asking
     for one changes nothing in the run.
@@ -50,9 +50,9 @@ No question about the spec is open.
 - `reconcile` checks that the first snapshot has been started and is complete, then the second, and
   then that the first counts no entry that the second doesn't. For that it names the first of mill,
   farm and bottler that made such an entry, even if the entries cancel out.
-- The number in a snapshot's name may have leading zeros, like a script's other numbers, so `farm-01`
-  is read and printed as `farm-1`. It may be of any size, and one that no run could reach is refused
-  like any snapshot that hasn't been started.
+- The number in a snapshot's name may have leading zeros, like a script's other numbers, so
+  `farm-01` is read and printed as `farm-1`. It may be of any size, and one that no run could reach
+  is refused like any snapshot that hasn't been started.
 - An incomplete snapshot names the missing sites, and lists the parts that have come with no sum.
   A site's part isn't finished until it has both markers, so even the starter's can be missing.
 - The lines that say why come directly under the heading, in the order mill, farm, bottler, and

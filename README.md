@@ -55,8 +55,8 @@ explains its total by them:
       wasted farm.north       -15 L
       total of farm-2       6,825 L
 
-It has a row for each kind and tank whose sum isn't 0. The two may have different starters, or be the
-same snapshot, and their sites may be down. It's refused unless both are complete and the second
+It has a row for each kind and tank whose sum isn't 0. The two may have different starters, or be
+the same snapshot, and their sites may be down. It's refused unless both are complete and the second
 counts every entry that the first does. Overlapping snapshots can fail that both ways round.
 
 ## Scripts
@@ -129,9 +129,9 @@ These hold for every order in which packets are delivered, lost or repeated and 
 **Transfers**
 - A transfer is logged once and as it was given, on the link to the site that it names. No snapshot,
   packet or crash adds a transfer or takes one back.
-- Each tank holds its opening stock and what its entries come to, less the oil that was sent from it,
-  plus the oil that named it and has been saved. The oil in the tanks and on its way always adds up
-  to the opening stock, plus what's been pressed, less what's been bottled and wasted.
+- Each tank holds its opening stock and what its entries come to, less the oil that was sent from
+  it, plus the oil that named it and has been saved. The oil in the tanks and on its way always adds
+  up to the opening stock, plus what's been pressed, less what's been bottled and wasted.
 - A site takes a neighbor's messages in order, and none twice. None counts as acknowledged until
   it's saved.
 
@@ -142,7 +142,8 @@ These hold for every order in which packets are delivered, lost or repeated and 
   and its rows lead exactly from one to the other.
 - For each kind and tank, its rows come to just the entries that the site made between its two
   recordings. So statements that follow on from each other count no entry twice, and skip none.
-- Between complete snapshots, it's refused just if the first counts an entry that the second doesn't.
+- Between complete snapshots, it's refused just if the first counts an entry that the second
+  doesn't.
 
 **The simulation**
 - A `send` is refused only if the sending site is down or its tank holds too little, whatever is
@@ -154,10 +155,10 @@ These hold for every order in which packets are delivered, lost or repeated and 
 
 **Where the proofs stop.** They begin once the sites have their opening stock and a command has been
 read. They end at one snapshot's or statement's figures and reasons, before those are put into words
-and tanks get their names. They don't say that a message ever arrives, or that the program can't stop
-on a failed check. It checks as it runs that a snapshot's name isn't reused, that no neighbor sends
-its marker twice, that a packet is in flight when it's delivered, lost or repeated, and that tank
-numbers, acknowledgments and sums are in range.
+and tanks get their names. They don't say that a message ever arrives, or that the program can't
+stop on a failed check. It checks as it runs that a snapshot's name isn't reused, that no neighbor
+sends its marker twice, that a packet is in flight when it's delivered, lost or repeated, and that
+tank numbers, acknowledgments and sums are in range.
 
 The compiler also checks that playing a script uses no real clock and no luck but the seed's, and
 that showing a snapshot or a statement only reads the simulation.
