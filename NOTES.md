@@ -1,11 +1,19 @@
 # Notes
 
+## Open questions
+- **What should a statement show when an entry that its first snapshot counts has since been
+  undone?** The ticket for `undo` doesn't say. The first snapshot keeps its figures, so the rows
+  can't leave the entry out and still lead to the second total (rule 12). For now, the undo is
+  netted into the row of the entry's own kind and tank, which may then have the opposite sign. If
+  farm-1 counts a waste of 1,500 L that's then put right to 15 L, the statement from farm-1 to farm-2
+  has `wasted farm.north  1,485 L`. Would the bookkeeper rather have a row of its own for that?
+
 ## The owner's decisions
-No question about the spec is open.
 - There are exactly three sites, and each is a neighbor of the other two.
 - A snapshot's figures are read at the site that started it. The other two send their parts there
   over the same unreliable network, and a part that's still on its way is missing.
 - Oil enters by `press`, and leaves by `bottle` and `waste`. Each of those lines is an entry.
+- `undo` takes back a tank's latest entry that hasn't been undone, and never a transfer.
 - `delay` holds back one packet, and not its resent copies.
 - A transfer may queue behind markers.
 - Tank names are compared exactly, even if they look alike.
@@ -24,14 +32,17 @@ No question about the spec is open.
 8. A script plays the same whichever line ends it uses.
 9. Each site that's missing from a snapshot has exactly one line that says why, and what it says is
    true at that moment. A complete snapshot has none.
-10. A snapshot counts an entry just if the entry's own site made it before that site recorded,
-    whenever the snapshot was started.
+10. A snapshot counts an entry just if the entry's own site had made it, and not undone it, when that
+    site recorded, whenever the snapshot was started. A later `undo` changes none of its figures.
 11. A complete snapshot's total is exactly the opening stock, plus the oil that it counts as
     pressed, less what it counts as bottled and wasted, whatever is lost, late or crashes.
 12. A statement's rows lead exactly from one complete snapshot's total, or the opening stock, to the
     other's. Statements that follow on from each other count no entry twice, and skip none. Asking
     for one changes nothing in the run.
 13. No snapshot holds up an entry, and no crash loses or repeats one.
+14. An `undo` takes back exactly one entry, to the liter, and no entry is taken back twice, whatever
+    crashes.
+15. No tank ever holds less than 0 liters.
 
 ## Other rules that a user would notice
 - A command that can't be carried out prints a line saying that it's refused, and the run goes on:
@@ -39,17 +50,24 @@ No question about the spec is open.
   or `waste` from a tank that holds too little, or a `restart` of a site that's running. A transfer
   to a site that's down waits for it.
 - A script with a mistake in any line plays nothing. The opening stock plus all `press` lines, even
-  those that would be refused, has to fit in 63 bits. The first line past that is the mistake.
+  those that would be refused or are undone, has to fit in 63 bits. The first line past that is the
+  mistake.
 - Line numbers in mistakes and refusals count CR LF as one line end, as they do LF and a lone CR.
 - Tanks have no capacity, a site may have none, and a transfer of 0 liters is allowed.
 - An entry is saved at once and sends no packet, so it never sets off a crash, planned or by chance.
   One of 0 liters is traced, and refused at a site that's down, but it counts for nothing. So it's
   never the reason that a statement is refused.
+- An `undo` is saved at once too, and sets off no crash. It passes over refused entries and those of
+  0 liters, but not those that a snapshot has counted. It's refused if its site is down, or else if
+  the tank has no entry to undo, or else if it would take more pressed oil than the tank holds. The
+  same entry is then still next.
 - The `books:` line doesn't affect the width of the rows. A statement's rows are those pressed, then
   bottled, then wasted, with tanks in a snapshot's order.
 - `reconcile` checks that the first snapshot has been started and is complete, then the second, and
-  then that the first counts no entry that the second doesn't. For that it names the first of mill,
-  farm and bottler that made such an entry, even if the entries cancel out.
+  then that they're in order. They aren't if a site recorded the first after the second, and the two
+  count different entries of that site's, even ones that cancel out. It names the first such site of
+  mill, farm and bottler. So a statement never runs backward over an `undo` of a counted entry, but
+  an entry that was both made and undone between the two recordings is never a reason to refuse.
 - The number in a snapshot's name may have leading zeros, like a script's other numbers, so
   `farm-01` is read and printed as `farm-1`. It may be of any size, and one that no run could reach
   is refused like any snapshot that hasn't been started.
