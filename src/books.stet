@@ -13,11 +13,9 @@ pub spec fn signed(kind: EntryKind, liters: Int) -> Int {
   if kind is :press { liters } else { -liters }
 }
 
-pub spec fn change_by(entry: Entry) -> Int { signed(entry.kind, entry.liters) }
-
 // What an entry adds to the stock.
 pub fn Entry.change(self) -> Int {
-  claim result == change_by(self)
+  claim result == signed(@kind, @liters)
 
   @kind.sign * @liters
 }

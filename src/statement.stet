@@ -4,7 +4,7 @@
 // statement is the difference of two snapshots' sums, and needs no look at the entries themselves.
 part proofs/statements
 
-import ./books { Books, Entry, EntryKind, change_by, oil_booked, signed }
+import ./books { Books, EntryKind, oil_booked, signed }
 import ./cluster { Cluster }
 import ./snapshot { SnapshotId }
 import ./stock { Liters, Site, Tank }
@@ -15,8 +15,23 @@ pub data SnapshotName { text: Text, id: SnapshotId? }
 // The two ends of a statement. With no first snapshot, it starts from the opening stock.
 pub data Period { first: SnapshotName?, second: SnapshotName }
 
-// Each row is all the entries of one kind and tank, as one.
-pub data Statement { first_total: Int, rows: List<Entry>, second_total: Int }
+// How much more oil of one kind and tank the second end counts than the first.
+pub data Row { kind: EntryKind, tank: Tank, liters: Int }
+
+pub data Statement { first_total: Int, rows: List<Row>, second_total: Int }
+
+pub spec fn change_by(row: Row) -> Int { signed(row.kind, row.liters) }
+
+// What a row adds to the stock.
+pub fn Row.change(self) -> Int {
+  claim result == change_by(self)
+
+  @kind.sign * @liters
+}
+
+pub spec fn oil_listed(kind: EntryKind, tank: Tank, rows: [Row]) -> Int {
+  rows.sum(row => if row.kind == kind and row.tank == tank { row.liters } else { 0 })
+}
 
 // Why there's no statement.
 pub type Objection =
@@ -67,7 +82,7 @@ pub fn reconcile(cluster: Cluster, period: Period) -> Statement {
       start = entries_before(cluster, tank.site, period.first)
       end = entries_before(cluster, tank.site, period.second)
       0 <= start <= end <= journal.size and every kind: EntryKind {
-        oil_booked(kind, tank, result.rows) == oil_booked(kind, tank, journal[start..end])
+        oil_listed(kind, tank, result.rows) == oil_booked(kind, tank, journal[start..end])
       }
     }
   }
@@ -102,7 +117,7 @@ pub fn reconcile(cluster: Cluster, period: Period) -> Statement {
     every kind: EntryKind {
       start = first.books[Int(tank.site)].entry_count
       end = second.books[Int(tank.site)].entry_count
-      oil_booked(kind, tank, rows) == oil_booked(kind, tank, cluster.journal(tank.site)[start..end])
+      oil_listed(kind, tank, rows) == oil_booked(kind, tank, cluster.journal(tank.site)[start..end])
     }
   } by {
     growth_is_the_entries_between(cluster, first, second, kind, tank)
@@ -153,13 +168,13 @@ fn balance_at(cluster: Cluster, name: SnapshotName) -> Balance {
   Balance { total, books: [mill.books, farm.books, bottler.books] }
 }
 
-// A row for each tank whose sum of this kind has grown, in a snapshot's order.
-fn rows_of_kind(kind: EntryKind, first: Balance, second: Balance) -> List<Entry> {
+// A row for each tank whose sum of this kind has changed, in a snapshot's order.
+fn rows_of_kind(kind: EntryKind, first: Balance, second: Balance) -> List<Row> {
   proved require every site: Site { first.sums(kind, site).size == second.sums(kind, site).size }
   claim result.sum(row => change_by(row)) == signed(kind, second.liters(kind) - first.liters(kind))
   claim every other: EntryKind {
     every tank: Tank {
-      oil_booked(other, tank, result)
+      oil_listed(other, tank, result)
         == if other == kind { second.sum_for(kind, tank) - first.sum_for(kind, tank) } else { 0 }
     }
   }
@@ -169,18 +184,16 @@ fn rows_of_kind(kind: EntryKind, first: Balance, second: Balance) -> List<Entry>
     + rows_at(kind, :bottler, first.sums(kind, :bottler), second.sums(kind, :bottler))
 }
 
-fn rows_at(kind: EntryKind, site: Site, before: [Liters], after: [Liters]) -> List<Entry> {
+fn rows_at(kind: EntryKind, site: Site, before: [Liters], after: [Liters]) -> List<Row> {
   proved require before.size == after.size
   claim are_rows_for(kind, site, before, after, result)
 
-  var rows = List<Entry>()
+  var rows = List<Row>()
   for index, sum in after {
     invariant are_rows_for(kind, site, before[..index], after[..index], rows)
 
     liters = sum - before[index]
-    if liters != 0 {
-      rows.push(Entry { kind, tank: Tank { site, index }, liters })
-    }
+    if liters != 0 { rows.push(Row { kind, tank: Tank { site, index }, liters }) }
   }
 
   rows

@@ -18,6 +18,15 @@ fn between(firm: Simulation, first: SnapshotName?, second: SnapshotName) -> Stat
   reconcile(firm.cluster, Period { first, second })
 }
 
+fn row(kind: EntryKind, site: Site, liters: Int, index: Size = 0) -> Row {
+  Row { kind, tank: Tank { site, index }, liters }
+}
+
+test "a row of less than 0 liters moves the stock the other way" {
+  expect row(:press, :mill, -30).change() == -30
+  expect row(each(EntryKind.bottle, EntryKind.waste), :bottler, -30).change() == 30
+}
+
 test "a statement sums what's new by kind, and then by site and tank" {
   firm = firm_after([
     :book(entry(:press, :mill, 1000)),
@@ -32,19 +41,16 @@ test "a statement sums what's new by kind, and then by site and tank" {
     :snapshot(:mill),
     :wait(5),
   ])
-  rows: List<Entry> = [
-    entry(:press, :mill, 300, index: 1),
-    entry(:bottle, :bottler, 50),
-    entry(:waste, :mill, 2, index: 1),
-    entry(:waste, :bottler, 1),
+  rows: List<Row> = [
+    row(:press, :mill, 300, index: 1),
+    row(:bottle, :bottler, 50),
+    row(:waste, :mill, 2, index: 1),
+    row(:waste, :bottler, 1),
   ]
   expect between(firm, named(:farm, 1), named(:mill, 1))
     == Statement { first_total: 2500, rows, second_total: 2747 }
-  expect between(firm, none, named(:mill, 1)) == Statement {
-    first_total: 1500,
-    rows: [entry(:press, :mill, 1000)] + rows,
-    second_total: 2747,
-  }
+  expect between(firm, none, named(:mill, 1))
+    == Statement { first_total: 1500, rows: [row(:press, :mill, 1000)] + rows, second_total: 2747 }
 }
 
 test "entries that cancel out still put two snapshots in order" {

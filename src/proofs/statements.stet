@@ -23,13 +23,13 @@ spec fn are_rows_for(
   site: Site,
   before: [Liters],
   after: [Liters],
-  rows: [Entry],
+  rows: [Row],
 ) -> Bool {
   rows.sum(row => change_by(row)) == signed(kind, after.sum() - before.sum())
     and every other: EntryKind {
       every tank: Tank {
         growth = (after.get(tank.index) else 0) - (before.get(tank.index) else 0)
-        oil_booked(other, tank, rows)
+        oil_listed(other, tank, rows)
           == if other == kind and tank.site == site { growth } else { 0 }
       }
     }
