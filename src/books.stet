@@ -1,4 +1,7 @@
-// The oil that enters and leaves the firm, and the sums that each site keeps of it.
+// The oil that enters and leaves the firm, and the journal and sums that each site keeps of it.
+//
+// Nothing in a journal is rubbed out, so its start still says what an earlier snapshot counts. An
+// undo is added to it like an entry, and an entry "stands" until it's undone.
 import ./stock { Liters, Site, Tank }
 
 pub table EntryKind | sign: Int | present: Str | past: Str {
@@ -20,21 +23,37 @@ pub fn Entry.change(self) -> Int {
   @kind.sign * @liters
 }
 
-// The sums of a site's first so many entries. A snapshot carries these in place of the entries, so
+// An item of a journal: an entry being made, or being taken back.
+pub data Posting {
+  entry: Entry,
+  is_undo: Bool,
+  previous: Size?,  // the position of what was then the tank's latest standing entry
+}
+
+// The sums of a site's first so many postings. A snapshot carries these in place of the journal, so
 // it costs no more late in the season than early.
 pub data Books {
-  entry_count: Size,
+  posting_count: Size,
   sums: [List<Liters>; 3],  // by kind, and then by tank
+  latest: List<Size?>,      // by tank, the position of its latest standing entry
 }
 
 pub fn Books.new(tank_count: Size) -> Books {
   zeros: List<Liters> = List.filled(tank_count, 0)
-  Books { entry_count: 0, sums: [zeros, zeros, zeros] }
+  Books { posting_count: 0, sums: [zeros, zeros, zeros], latest: List.filled(tank_count, none) }
 }
 
 pub fn Books.add(edit self, entry: Entry) {
   @sums[Int(entry.kind)][entry.tank.index] += entry.liters
-  @entry_count += 1
+  @latest[entry.tank.index] = @posting_count
+  @posting_count += 1
+}
+
+// Takes out a tank's latest standing entry, given the posting that made it.
+pub fn Books.take_back(edit self, made: Posting) {
+  @sums[Int(made.entry.kind)][made.entry.tank.index] -= made.entry.liters
+  @latest[made.entry.tank.index] = made.previous
+  @posting_count += 1
 }
 
 pub fn Books.liters(self, kind: EntryKind) -> Int { @sums[Int(kind)].sum() }
@@ -47,15 +66,21 @@ pub spec fn Books.tank_gain(self, index: Int) -> Int {
   (@sums[0].get(index) else 0) - (@sums[1].get(index) else 0) - (@sums[2].get(index) else 0)
 }
 
-pub spec fn oil_booked(kind: EntryKind, tank: Tank, entries: [Entry]) -> Int {
-  entries.sum(entry => if entry.kind == kind and entry.tank == tank { entry.liters } else { 0 })
+// The oil that was entered, less the oil that was taken back.
+pub spec fn oil_booked(kind: EntryKind, tank: Tank, postings: [Posting]) -> Int {
+  postings.sum(posting => if posting.entry.kind == kind and posting.entry.tank == tank {
+    if posting.is_undo { -posting.entry.liters } else { posting.entry.liters }
+  } else {
+    0
+  })
 }
 
-// Whether each sum is that of just its own kind and tank, in the first `entry_count` of a journal.
-pub spec fn Books.sums_up(self, site: Site, tank_count: Int, journal: [Entry]) -> Bool {
-  @entry_count <= journal.size and every kind: EntryKind {
+// Whether each sum is that of just its own kind and tank, in the first `posting_count` of a
+// journal.
+pub spec fn Books.sums_up(self, site: Site, tank_count: Int, journal: [Posting]) -> Bool {
+  @posting_count <= journal.size and every kind: EntryKind {
     @sums[Int(kind)].size == tank_count and every index, liters in @sums[Int(kind)] {
-      liters == oil_booked(kind, Tank { site, index }, journal[..@entry_count])
+      liters == oil_booked(kind, Tank { site, index }, journal[..@posting_count])
     }
   }
 }

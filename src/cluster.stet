@@ -4,7 +4,7 @@
 // any node, in any order, so the claims here hold for every run that a network could produce.
 part proofs/counting, proofs/finishing
 
-import ./books { Entry }
+import ./books { Entry, Posting }
 import ./ledger { Ledger }
 import ./link { Link, Message, oil_in, transfers_in }
 import ./node { Arrival, Node, Payload, Session, is_saved_in }
@@ -41,7 +41,7 @@ pub type Cluster {
   // Only `book` makes an entry. No snapshot, packet or crash loses or repeats one.
   claim every method except [book] { @has_booked_as(old self) }
 
-pub spec fn Cluster.journal(self, site: Site) -> [Entry] { @nodes[Int(site)].ledger.journal }
+pub spec fn Cluster.journal(self, site: Site) -> [Posting] { @nodes[Int(site)].ledger.journal }
 
 pub spec fn Cluster.has_booked_as(self, before: Cluster) -> Bool {
   every site: Site { @journal(site) == before.journal(site) }
@@ -143,7 +143,8 @@ pub fn Cluster.book(edit self, entry: Entry) {
 // other.
 pub spec fn Cluster.has_entered(self, before: Cluster, entry: Entry) -> Bool {
   every site: Site {
-    added: [Entry] = if site == entry.tank.site and entry.liters > 0 { [entry] } else { [] }
+    posting = before.node(site).ledger.posting_for(entry, false)
+    added: [Posting] = if site == entry.tank.site and entry.liters > 0 { [posting] } else { [] }
     @journal(site) == before.journal(site) + added
   }
 }

@@ -6,7 +6,7 @@
 // gets from a neighbor between then and that neighbor's marker was in transit.
 part proofs/recordings
 
-import ./books { Books, Entry }
+import ./books { Books, Entry, Posting }
 import ./link { Link, Message, transfers_in }
 import ./snapshot { Cut, Part, Progress, Snapshot, SnapshotId }
 import ./stock { Liters, Site, Slot, Tank, Transfer, neighbor }
@@ -15,7 +15,7 @@ pub type Ledger {
   pub readonly site: Site,
   pub readonly opening: List<Liters>,  // what each tank held before any transfer or entry
   pub readonly levels: List<Liters>,
-  pub readonly journal: List<Entry> = [],  // its entries, apart from those of 0 liters
+  pub readonly journal: List<Posting> = [],  // it leaves out entries of 0 liters
   pub readonly books: Frozen<Books>,
   pub readonly links: [Link; 2],
   pub readonly recordings: Map<SnapshotId, Part> = Map(),  // this site's own parts
@@ -39,10 +39,11 @@ pub type Ledger {
   claim every _, part in @recordings { has_true_levels(@site, @opening, @links, part) }
 
   // The books sum up the whole journal, and a recording's sum up the journal as it then was.
-  claim every entry in @journal {
+  claim every posting in @journal {
+    entry = posting.entry
     entry.tank.site == @site and entry.tank.index < @opening.size and entry.liters > 0
   }
-  claim @books.entry_count == @journal.size and @books.sums_up(@site, @opening.size, @journal)
+  claim @books.posting_count == @journal.size and @books.sums_up(@site, @opening.size, @journal)
   claim every _, part in @recordings { part.books.sums_up(@site, @opening.size, @journal) }
 
   claim every slot: Slot {
@@ -73,8 +74,8 @@ pub type Ledger {
   // No oil leaves unless it's ordered, and no order is taken back.
   claim every method except [send] { @has_shipped_as(old self) }
 
-  // No entry is made unless it's ordered, and none is lost.
-  claim every method except [book] { @journal == old @journal }
+  // No entry is made or undone unless that's ordered, and none is lost.
+  claim every method except [book, undo] { @journal == old @journal }
 
   // A recording is of the tanks and books as they stood just then, and it's never dropped or
   // revised.
@@ -157,11 +158,17 @@ pub spec fn Ledger.follows(self, before: Ledger) -> Bool {
   }
 }
 
+// The posting that would make an entry now, or undo it.
+pub spec fn Ledger.posting_for(self, entry: Entry, is_undo: Bool) -> Posting {
+  Posting { entry, is_undo, previous: @books.latest.get(entry.tank.index) else none }
+}
+
 spec fn adjusted(levels: [Int], index: Int, change: Int) -> [Int] {
   if 0 <= index < levels.size { levels.with_item_at(index, levels[index] + change) } else { [] }
 }
 
 pub data NotEnoughOil { available: Liters }
+pub data NothingToUndo {}
 
 pub fn Ledger.new(site: Site, opening: [Liters]) -> Ledger {
   books = Frozen.of(Books.new(opening.size))
@@ -206,7 +213,8 @@ pub fn Ledger.book(edit self, entry: Entry) {
   // It's logged once and as it was given, and no neighbor is told.
   claim if succeeds {
     @levels == adjusted(old @levels, entry.tank.index, entry.change())
-      and @journal == old @journal + if entry.liters > 0 { [entry] } else { [] }
+      and @journal
+        == old @journal + if entry.liters > 0 { [(old self).posting_for(entry, false)] } else { [] }
   }
 
   claim identical(@links, old @links)
@@ -217,8 +225,26 @@ pub fn Ledger.book(edit self, entry: Entry) {
   if entry.liters == 0 { return }
 
   @levels[entry.tank.index] = level
-  @journal.push(entry)
+  @journal.push(Posting { entry, is_undo: false, previous: @books.latest[entry.tank.index] })
   @books.edit_value(books => books.add(entry))
+}
+
+// Takes back a tank's latest standing entry, and returns it.
+pub fn Ledger.undo(edit self, tank: Tank) -> Entry {
+  require tank.site == @site and tank.index < @levels.size
+  claim if fails { identical(self, old self) }
+  claim identical(@links, old @links)
+
+  position = @books.latest[tank.index] else fail NothingToUndo {}
+  made = @journal[position]
+  available = @levels[tank.index]
+  level = available - made.entry.change()
+  if level < 0 { fail NotEnoughOil { available } }
+
+  @levels[tank.index] = level
+  @journal.push(Posting { entry: made.entry, is_undo: true, previous: position })
+  @books.edit_value(books => books.take_back(made))
+  made.entry
 }
 
 pub fn Ledger.start_snapshot(edit self) -> SnapshotId {

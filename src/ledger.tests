@@ -76,7 +76,8 @@ test "an entry changes its own tank and its own sum, and sends nothing" {
   mill.book(entry(:waste, :mill, 4))
   mill.book(entry(:press, :mill, 2, index: 1))
   expect mill.levels == [96, 82]
-  expect mill.books.value == Books { entry_count: 3, sums: [[0, 32], [0, 0], [4, 0]] }
+  expect mill.books.value
+    == Books { posting_count: 3, sums: [[0, 32], [0, 0], [4, 0]], latest: [1, 2] }
   expect mill.links.all(link => link.sent.is_empty())
 }
 
@@ -104,4 +105,46 @@ test "a recording has the entries made before it, whenever its snapshot was star
 
   expect farm.recordings[id].levels == [20] and farm.recordings[id].books.liters(:waste) == 0
   expect mill.recordings[id].levels == [130] and mill.recordings[id].books.liters(:press) == 30
+}
+
+const first_tank = Tank { site: :mill, index: 0 }
+
+test "undos take back a tank's own entries, latest first, and pass over those that didn't count" {
+  var mill = Ledger.new(:mill, [100, 50])
+  mill.book(entry(:press, :mill, 30))
+  mill.book(entry(:waste, :mill, 4))
+  mill.book(entry(:waste, :mill, 7, index: 1))
+  mill.book(entry(:press, :mill, 0))
+  expect mill.book(entry(:waste, :mill, 999)) fails NotEnoughOil { .. }
+
+  expect mill.undo(first_tank) == entry(:waste, :mill, 4) and mill.levels == [130, 43]
+  mill.book(entry(:waste, :mill, 1))
+  expect mill.undo(first_tank) == entry(:waste, :mill, 1)
+  expect mill.undo(first_tank) == entry(:press, :mill, 30)
+  expect mill.undo(first_tank) fails NothingToUndo {}
+  expect mill.levels == [100, 43] and mill.books.sums == [[0, 0], [0, 0], [0, 7]]
+  expect mill.links.all(link => link.sent.is_empty())
+}
+
+test "undoing a pressing can empty a tank but not overdraw it" {
+  var mill = Ledger.new(:mill, [0])
+  mill.book(entry(:press, :mill, 30))
+  mill.send(oil(:mill, :farm, 1))
+  before = copy mill
+  expect mill.undo(first_tank) fails NotEnoughOil { available: 29 }
+  expect mill == before
+
+  mill.receive(0, :transfer(oil(:farm, :mill, 1)))
+  expect mill.undo(first_tank) == entry(:press, :mill, 30) and mill.levels == [0]
+}
+
+test "an undo leaves an earlier recording as it was" {
+  var mill = Ledger.new(:mill, [100])
+  mill.book(entry(:waste, :mill, 30))
+  first = mill.start_snapshot()
+  _ = mill.undo(first_tank)
+  second = mill.start_snapshot()
+  expect mill.recordings[first].levels == [70] and mill.recordings[first].books.liters(:waste) == 30
+  expect mill.recordings[second].levels == [100]
+  expect mill.recordings[second].books.liters(:waste) == 0
 }

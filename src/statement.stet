@@ -1,6 +1,6 @@
 // A statement of what one complete snapshot counts and another doesn't.
 //
-// A snapshot counts the first so many entries of each site's journal, and has their sums. So a
+// A snapshot counts the first so many postings of each site's journal, and has their sums. So a
 // statement is the difference of two snapshots' sums, and needs no look at the entries themselves.
 part proofs/statements
 
@@ -44,12 +44,12 @@ data Balance { total: Int, books: [Frozen<Books>; 3] }
 
 fn Balance.sums(self, kind: EntryKind, site: Site) -> [Liters] { @books[Int(site)].sums[Int(kind)] }
 
-// How many entries a site had made when it recorded a snapshot. The opening stock counts none.
-pub spec fn entries_before(cluster: Cluster, site: Site, name: SnapshotName?) -> Int {
+// How many postings a site had made when it recorded a snapshot. The opening stock counts none.
+pub spec fn postings_before(cluster: Cluster, site: Site, name: SnapshotName?) -> Int {
   if name is some(named)
       and named.id is some(id)
       and cluster.node(site).ledger.recordings.get(id) is some(part) {
-    part.books.entry_count
+    part.books.posting_count
   } else {
     0
   }
@@ -79,8 +79,8 @@ pub fn reconcile(cluster: Cluster, period: Period) -> Statement {
   claim if succeeds {
     every tank: Tank {
       journal = cluster.journal(tank.site)
-      start = entries_before(cluster, tank.site, period.first)
-      end = entries_before(cluster, tank.site, period.second)
+      start = postings_before(cluster, tank.site, period.first)
+      end = postings_before(cluster, tank.site, period.second)
       0 <= start <= end <= journal.size and every kind: EntryKind {
         oil_listed(kind, tank, result.rows) == oil_booked(kind, tank, journal[start..end])
       }
@@ -93,7 +93,7 @@ pub fn reconcile(cluster: Cluster, period: Period) -> Statement {
       and period.second.id is some(second_id)
       and cluster.snapshot(second_id).total() is not none {
     succeeds == every site: Site {
-      entries_before(cluster, site, period.first) <= entries_before(cluster, site, period.second)
+      postings_before(cluster, site, period.first) <= postings_before(cluster, site, period.second)
     }
   }
 
@@ -105,7 +105,7 @@ pub fn reconcile(cluster: Cluster, period: Period) -> Statement {
 
   second = balance_at(cluster, period.second)
   for site in Site.all {
-    if first.books[Int(site)].entry_count > second.books[Int(site)].entry_count {
+    if first.books[Int(site)].posting_count > second.books[Int(site)].posting_count {
       fail Objection.out_of_order(site)
     }
   }
@@ -115,8 +115,8 @@ pub fn reconcile(cluster: Cluster, period: Period) -> Statement {
     + rows_of_kind(:waste, first, second)
   prove every tank: Tank {
     every kind: EntryKind {
-      start = first.books[Int(tank.site)].entry_count
-      end = second.books[Int(tank.site)].entry_count
+      start = first.books[Int(tank.site)].posting_count
+      end = second.books[Int(tank.site)].posting_count
       oil_listed(kind, tank, rows) == oil_booked(kind, tank, cluster.journal(tank.site)[start..end])
     }
   } by {
@@ -128,7 +128,7 @@ pub fn reconcile(cluster: Cluster, period: Period) -> Statement {
 
 fn opening_balance(cluster: Cluster) -> Balance {
   claim result.total == cluster.opening_stock() and result.is_true_of(cluster)
-  claim every site: Site { result.books[Int(site)].entry_count == 0 }
+  claim every site: Site { result.books[Int(site)].posting_count == 0 }
 
   mill = cluster.node(:mill).ledger.opening
   farm = cluster.node(:farm).ledger.opening
@@ -151,7 +151,7 @@ fn balance_at(cluster: Cluster, name: SnapshotName) -> Balance {
       and cluster.snapshot(id).total() == result.total
       and result.is_true_of(cluster)
       and every site: Site {
-        result.books[Int(site)].entry_count == entries_before(cluster, site, name)
+        result.books[Int(site)].posting_count == postings_before(cluster, site, name)
       }
   }
 

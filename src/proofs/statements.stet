@@ -43,8 +43,8 @@ proof fn growth_is_the_entries_between(
   tank: Tank,
 ) {
   spec journal = cluster.journal(tank.site)
-  spec start = first.books[Int(tank.site)].entry_count
-  spec end = second.books[Int(tank.site)].entry_count
+  spec start = first.books[Int(tank.site)].posting_count
+  spec end = second.books[Int(tank.site)].posting_count
 
   require first.is_true_of(cluster) and second.is_true_of(cluster) and start <= end
 
