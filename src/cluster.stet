@@ -38,8 +38,9 @@ pub type Cluster {
   // Only `send` ships oil. No snapshot, packet or crash adds a transfer, or takes one back.
   claim every method except [send] { @has_shipped_as(old self) }
 
-  // Only `book` makes an entry. No snapshot, packet or crash loses or repeats one.
-  claim every method except [book] { @has_booked_as(old self) }
+  // Only `book` makes an entry, and only `undo` takes one back. No snapshot, packet or crash loses
+  // or repeats either.
+  claim every method except [book, undo] { @has_booked_as(old self) }
 
 pub spec fn Cluster.journal(self, site: Site) -> [Posting] { @nodes[Int(site)].ledger.journal }
 
@@ -147,6 +148,12 @@ pub spec fn Cluster.has_entered(self, before: Cluster, entry: Entry) -> Bool {
     added: [Posting] = if site == entry.tank.site and entry.liters > 0 { [posting] } else { [] }
     @journal(site) == before.journal(site) + added
   }
+}
+
+pub fn Cluster.undo(edit self, tank: Tank) -> Entry {
+  claim if fails { identical(self, old self) }
+
+  @nodes[Int(tank.site)].undo(tank)
 }
 
 pub fn Cluster.start_snapshot(edit self, site: Site) -> SnapshotId {

@@ -7,7 +7,7 @@ import ./books { Entry }
 import ./ledger { Ledger, is_on_route }
 import ./link { Link, Message }
 import ./snapshot { SnapshotId }
-import ./stock { Slot, Transfer, neighbor }
+import ./stock { Slot, Tank, Transfer, neighbor }
 
 // How many messages may await acknowledgment on a link. It keeps a long outage from ending in a
 // flood, and limits how many messages the receiver has to hold.
@@ -60,6 +60,8 @@ pub spec fn Node.remembers_nothing(self) -> Bool {
 pub fn Node.send(edit self, transfer: Transfer) { @ledger.send(transfer) }
 
 pub fn Node.book(edit self, entry: Entry) { @ledger.book(entry) }
+
+pub fn Node.undo(edit self, tank: Tank) -> Entry { @ledger.undo(tank) }
 
 pub fn Node.start_snapshot(edit self) -> SnapshotId { @ledger.start_snapshot() }
 

@@ -105,5 +105,6 @@ pub fn refusal_text(script: Script, refusal: Refusal) -> Text {
     :down(site) => "the {site.name} is down"
     :running(site) => "the {site.name} is already running"
     :not_enough_oil(tank, available) => "{script.name_of(tank)} holds only {liters_text(available)}"
+    :nothing_to_undo(tank) => "{script.name_of(tank)} has no entry to undo"
   }
 }

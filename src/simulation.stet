@@ -3,6 +3,7 @@
 import random
 import ./books { Entry }
 import ./cluster { Cluster, Packet, PacketId }
+import ./ledger { NotEnoughOil, NothingToUndo }
 import ./link { Message }
 import ./network { Change, Network, Percent, Span, Ticks, happens }
 import ./node { Arrival }
@@ -19,6 +20,7 @@ pub data Crashes { chance: Percent, downtime: Span }
 pub type Command =
   | send(Transfer)
   | book(Entry)
+  | undo(Tank)
   | snapshot(Site)
   | wait(Ticks)
   | network(Change)
@@ -28,11 +30,16 @@ pub type Command =
   | restart(Site)
 
 // Why a command did nothing.
-pub type Refusal = down(Site) | running(Site) | not_enough_oil(Tank, available: Liters)
+pub type Refusal =
+  | down(Site)
+  | running(Site)
+  | not_enough_oil(Tank, available: Liters)
+  | nothing_to_undo(Tank)
 
 pub type Event =
   | dispatched(Transfer)
   | booked(Entry)
+  | undone(Entry)
   | recorded(Site, SnapshotId)
   | saved(Site, from: Site, Message)
   | sent(Packet, network.Fate)
@@ -63,8 +70,8 @@ pub type Simulation {
   // Nothing that happens as time passes ships oil, or takes a transfer back.
   claim every method except [run, send] { @cluster.has_shipped_as(old @cluster) }
 
-  // Nor does it make, lose or repeat an entry.
-  claim every method except [run, book] { @cluster.has_booked_as(old @cluster) }
+  // Nor does it make, undo, lose or repeat an entry.
+  claim every method except [run, book, undo] { @cluster.has_booked_as(old @cluster) }
 
 pub fn Simulation.new(take cluster: Cluster, seed: Int) -> Simulation {
   Simulation { cluster, network: Network.new(), rng: random.new(seed) }
@@ -110,13 +117,14 @@ pub fn Simulation.run(edit self, command: Command, observe: fn(Int, Event)) {
 
   // No other command ships oil, or changes a journal.
   claim if command is not :send(_) { @cluster.has_shipped_as(old @cluster) }
-  claim if command is not :book(_) { @cluster.has_booked_as(old @cluster) }
+  claim if command is not :book(_) | :undo(_) { @cluster.has_booked_as(old @cluster) }
 
   claim if fails { identical(self, old self) }
 
   match command {
     :send(transfer) => @send(transfer)
     :book(entry) => @book(entry)
+    :undo(tank) => @undo(tank)
     :snapshot(site) => @start_snapshot(site)
     :wait(ticks) => for _ in 0..ticks {
       @tick()
@@ -165,6 +173,18 @@ fn Simulation.book(edit self, entry: Entry) {
   @refuse_if_down(entry.tank.site)
   @cluster.book(entry) catch e { fail Refusal.not_enough_oil(entry.tank, e.available) }
   @note(:booked(entry))
+}
+
+fn Simulation.undo(edit self, tank: Tank) {
+  @refuse_if_down(tank.site)
+  entry = @cluster.undo(tank) catch e {
+    match e {
+      NothingToUndo(_) => fail Refusal.nothing_to_undo(tank)
+      NotEnoughOil(lack) => fail Refusal.not_enough_oil(tank, lack.available)
+    }
+  }
+
+  @note(:undone(entry))
 }
 
 fn Simulation.start_snapshot(edit self, site: Site) {

@@ -50,6 +50,35 @@ test "an entry is saved at once, sends no packet and sets off no crash" {
   expect firm.levels() == [2100, 500, 0]
 }
 
+test "so is an undo, which no crash loses or repeats" {
+  var firm = small_firm()
+  pressing = entry(:press, :mill, 1200)
+  spill = entry(:waste, :mill, 5)
+  undo = Command.undo(spill.tank)
+  _ = firm.play([:book(pressing), :book(spill), :crash(:mill)])
+  expect firm.play([undo]) fails Refusal.down(:mill)
+
+  _ = firm.play([:restart(:mill), :crash_before(:mill, :saving), :crash_before(:mill, :sending)])
+  expect firm.play([undo, :wait(100)]) == [:undone(spill)]
+
+  _ = firm.play([:crash(:mill), :restart(:mill)])
+  expect firm.levels() == [2100, 500, 0]
+  expect firm.play([undo]) == [:undone(pressing)]
+  expect firm.play([undo]) fails Refusal.nothing_to_undo(Tank { site: :mill, index: 0 })
+}
+
+test "a stuck snapshot holds up no undo, and follows those made before their sites recorded" {
+  var firm = small_firm()
+  pressing = entry(:press, :mill, 30)
+  spill = entry(:waste, :farm, 4)
+  _ = firm.play([:crash(:bottler), :book(pressing), :book(spill), :snapshot(:farm)])
+  _ = firm.play([:undo(pressing.tank), :undo(spill.tank), :wait(9)])
+  expect firm.totals() == [none] and firm.levels() == [900, 500, 0]
+
+  _ = firm.play([:restart(:bottler), :snapshot(:farm), :wait(100)])
+  expect firm.totals() == [1396, 1400]
+}
+
 test "a stuck snapshot holds up no entry, and counts those made before their sites recorded" {
   var firm = small_firm()
   _ = firm.play([:crash(:bottler), :snapshot(:farm), :book(entry(:press, :mill, 30)), :wait(9)])

@@ -1,4 +1,5 @@
 // Words for the events of a run, which --trace prints.
+import ./books { Entry }
 import ./cluster { Packet }
 import ./link { Message }
 import ./report { liters_text, route_text, snapshot_name }
@@ -9,10 +10,9 @@ import ./stock { Transfer }
 pub fn event_text(script: Script, event: Event) -> Text {
   match event {
     :dispatched(transfer) => "{transfer.source.site.name} draws {transfer_text(script, transfer)}"
-    :booked(entry) => {
-      oil = "{liters_text(entry.liters)} ({script.name_of(entry.tank)})"
-      "{entry.tank.site.name} {entry.kind.present} {oil}"
-    }
+    :booked(entry) => "{entry.tank.site.name} {entry.kind.present} {entry_text(script, entry)}"
+    :undone(entry) =>
+      "{entry.tank.site.name} undoes {entry.kind.name} of {entry_text(script, entry)}"
     :recorded(site, id) => "{site.name} records its tanks for {snapshot_name(id)}"
     :saved(site, from, message) =>
       "{site.name} saves {message_text(script, message)} from {from.name}"
@@ -60,4 +60,8 @@ fn message_text(script: Script, message: Message) -> Text {
 
 fn transfer_text(script: Script, transfer: Transfer) -> Text {
   "{liters_text(transfer.liters)} ({route_text(script, transfer)})"
+}
+
+fn entry_text(script: Script, entry: Entry) -> Text {
+  "{liters_text(entry.liters)} ({script.name_of(entry.tank)})"
 }

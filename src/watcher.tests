@@ -1,5 +1,6 @@
 // Checks the simulation against a watcher who sees only its commands and events. From those it
 // works out which sites are down, what each remembers, what's on the wire and what the tanks hold.
+import ./books { Entry }
 import ./cluster { Cluster, Packet }
 import ./helpers { random_script }
 import ./ledger { Ledger }
@@ -8,11 +9,11 @@ import ./node { Arrival }
 import ./script
 import ./simulation { Command, CrashPoint, Crashes, Event, Refusal, Simulation }
 import ./snapshot { SnapshotId }
-import ./stock { Liters, Site, Transfer }
+import ./stock { Liters, Site, Tank, Transfer }
 
 data Watched {
   levels: List<Liters>,
-  gain: Int = 0,  // by its entries
+  entries: List<Entry> = [],  // without those that are undone
   is_down: Bool = false,
   restarts_between: (Int, Int)? = none,  // ticks, if it's down by chance
   ledger_while_down: Ledger? = none,
@@ -58,10 +59,26 @@ fn Watcher.refusal_for(self, command: Command) -> Refusal? {
       if entry.kind is :press or entry.liters <= available { return none }
       :not_enough_oil(entry.tank, available)
     }
+    :undo(tank) => {
+      site = @sites[tank.site]
+      available = site.levels[tank.index]
+      if site.is_down { return :down(tank.site) }
+      entry = site.entries[site.next_to_undo(tank) else return :nothing_to_undo(tank)]
+      if entry.kind is not :press or entry.liters <= available { return none }
+      :not_enough_oil(tank, available)
+    }
     :snapshot(site) | :crash_before(site, _) if @sites[site].is_down => :down(site)
     :restart(site) if not @sites[site].is_down => :running(site)
     else => none
   }
+}
+
+fn Watched.next_to_undo(self, tank: Tank) -> Int? {
+  @entries.find_last_where(entry => entry.tank == tank and entry.liters > 0)
+}
+
+fn change_of(entry: Entry) -> Int {
+  if entry.kind is :press { entry.liters } else { -entry.liters }
 }
 
 fn Watcher.follow_command(edit self, command: Command, events: [Event]) {
@@ -74,6 +91,7 @@ fn Watcher.follow_command(edit self, command: Command, events: [Event]) {
       }
     }
     :book(entry) => expect events == [:booked(entry)]
+    :undo(tank) => expect events is [:undone(entry)] and entry.tank == tank
     :crashes(crashes) => @crashes = crashes
     :crash_before(site, point) => @sites[site].planned.add(point)
     :crash(site) => {
@@ -95,13 +113,18 @@ fn Watcher.follow_event(edit self, tick: Int, event: Event) {
       @on_its_way.push(transfer)
     }
     :booked(entry) => {
-      change = if entry.kind is :press { entry.liters } else { -entry.liters }
-      @sites[entry.tank.site].levels[entry.tank.index] += change
-      @sites[entry.tank.site].gain += change
+      @sites[entry.tank.site].levels[entry.tank.index] += change_of(entry)
+      @sites[entry.tank.site].entries.push(entry)
+    }
+    :undone(entry) => {
+      edit watched = @sites[entry.tank.site]
+      position = watched.next_to_undo(entry.tank) else panic("it has no entry to undo")
+      expect watched.entries.remove(position) == entry
+      watched.levels[entry.tank.index] -= change_of(entry)
     }
     :recorded(site, id) => {
       expect not @sites[site].is_down
-      @gains.get_or_insert(id, 0) += @sites[site].gain
+      @gains.get_or_insert(id, 0) += @sites[site].entries.sum(change_of)
     }
     :sent(packet, fate) => {
       expect not @sites[packet.from].is_down and not @sites[packet.from].planned.has(:sending)
@@ -129,7 +152,7 @@ fn Watcher.follow_event(edit self, tick: Int, event: Event) {
       expect watched.restarts_between is some((earliest, latest)) and earliest <= tick <= latest
       watched = Watched {
         levels: watched.levels,
-        gain: watched.gain,
+        entries: watched.entries,
         planned: watched.planned,
         saved: watched.saved,
       }
