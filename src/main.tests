@@ -842,3 +842,208 @@ test "the largest season is booked exactly" with scenarios {
       books: 7 L opening + 9,223,372,036,854,775,800 L pressed - 0 L bottled - {all} L wasted
     """))
 }
+
+test "a mistyped entry that's undone and made again leaves no trace in the books" with scenarios {
+  input = """
+    {season_tanks}
+    waste farm.north 1500
+    undo farm.north
+    waste farm.north 15
+    snapshot farm
+    wait 5
+    reconcile opening farm-1
+    """
+  with_tool(() => expect_output(input, """
+    == From opening to farm-1
+      opening stock      5,940 L
+      wasted farm.north    -15 L
+      total of farm-1    5,925 L
+    == At the end, tick 5: 1 of 1 snapshot complete
+    snapshot farm-1: complete
+      mill.vat        900 L
+      farm.north    4,985 L
+      bottler.line     40 L
+      total         5,925 L
+      books: 5,940 L opening + 0 L pressed - 0 L bottled - 15 L wasted
+    """))
+}
+
+test "undos go back through a tank's entries, past those refused or of 0 liters" with scenarios {
+  input = """
+    {season_tanks}
+    press mill.vat 1200
+    waste mill.vat 30
+    waste farm.north 15
+    press mill.vat 0
+    waste mill.vat 9000
+    send mill.vat farm.north 100
+    wait 2
+    undo mill.vat
+    undo mill.vat
+    undo mill.vat
+    undo farm.north
+    undo farm.north
+    snapshot mill
+    wait 5
+    reconcile opening mill-1
+    """
+  with_tool(() => expect_output(input, """
+    line 8 is refused: mill.vat holds only 2,070 L
+    line 13 is refused: mill.vat has no entry to undo
+    line 15 is refused: farm.north has no entry to undo
+    == From opening to mill-1
+      opening stock    5,940 L
+      total of mill-1  5,940 L
+    == At the end, tick 7: 1 of 1 snapshot complete
+    snapshot mill-1: complete
+      mill.vat        800 L
+      farm.north    5,100 L
+      bottler.line     40 L
+      total         5,940 L
+    """))
+}
+
+test "a pressing can't be undone until its tank holds that much again" with scenarios {
+  input = """
+    {season_tanks}
+    press mill.vat 1200
+    send mill.vat farm.north 2000
+    wait 2
+    undo mill.vat
+    send farm.north mill.vat 1099
+    wait 2
+    undo mill.vat
+    send farm.north mill.vat 1
+    wait 2
+    undo mill.vat
+    snapshot bottler
+    wait 5
+    """
+  with_tool(() => expect_output(input, """
+    line 7 is refused: mill.vat holds only 100 L
+    line 10 is refused: mill.vat holds only 1,199 L
+    == At the end, tick 11: 1 of 1 snapshot complete
+    snapshot bottler-1: complete
+      mill.vat          0 L
+      farm.north    5,900 L
+      bottler.line     40 L
+      total         5,940 L
+    """))
+}
+
+test "no crash loses an undo or repeats it" with scenarios {
+  input = """
+    {season_tanks}
+    crash farm
+    undo farm.north
+    restart farm
+    bottle bottler.line 10
+    bottle bottler.line 25
+    crash bottler
+    undo bottler.line
+    restart bottler
+    undo bottler.line
+    crash bottler
+    restart bottler
+    undo bottler.line
+    undo bottler.line
+    bottle bottler.line 40
+    snapshot farm
+    wait 5
+    """
+  with_tool(() => expect_output(input, """
+    line 5 is refused: the farm is down
+    line 10 is refused: the bottler is down
+    line 16 is refused: bottler.line has no entry to undo
+    == At the end, tick 5: 1 of 1 snapshot complete
+    snapshot farm-1: complete
+      mill.vat        900 L
+      farm.north    5,000 L
+      bottler.line      0 L
+      total         5,900 L
+      books: 5,940 L opening + 0 L pressed - 40 L bottled - 0 L wasted
+    """))
+}
+
+test "a statement leaves out an entry that was undone before it was counted" with scenarios {
+  input = """
+    tank mill.vat 900
+    tank mill.spare 0
+    tank bottler.line 400
+    press mill.spare 500
+    snapshot mill
+    wait 5
+    press mill.vat 12000
+    bottle bottler.line 300
+    waste mill.spare 5
+    undo mill.vat
+    press mill.vat 1200
+    snapshot bottler
+    wait 5
+    reconcile mill-1 bottler-1
+    """
+  with_tool(() => expect_output(input, """
+    == From mill-1 to bottler-1
+      total of mill-1       1,800 L
+      pressed mill.vat      1,200 L
+      bottled bottler.line   -300 L
+      wasted mill.spare        -5 L
+      total of bottler-1    2,695 L
+    == At the end, tick 10: 2 of 2 snapshots complete
+    snapshot mill-1: complete
+      mill.vat        900 L
+      mill.spare      500 L
+      bottler.line    400 L
+      total         1,800 L
+      books: 1,300 L opening + 500 L pressed - 0 L bottled - 0 L wasted
+    snapshot bottler-1: complete
+      mill.vat      2,100 L
+      mill.spare      495 L
+      bottler.line    100 L
+      total         2,695 L
+      books: 1,300 L opening + 1,700 L pressed - 300 L bottled - 5 L wasted
+    """))
+}
+
+test "undos are traced, and set off no crash" with scenarios {
+  input = """
+    {season_tanks}
+    crash farm before sending
+    wait 4
+    press mill.vat 1200
+    bottle bottler.line 30
+    waste farm.north 1500
+    undo farm.north
+    undo mill.vat
+    wait 2
+    undo bottler.line
+    wait 2
+    """
+  expected = """
+    [4] mill presses 1,200 L (mill.vat)
+    [4] bottler bottles 30 L (bottler.line)
+    [4] farm wastes 1,500 L (farm.north)
+    [4] farm undoes waste of 1,500 L (farm.north)
+    [4] mill undoes press of 1,200 L (mill.vat)
+    [6] bottler undoes bottle of 30 L (bottler.line)
+    == At the end, tick 8: 0 of 0 snapshots complete
+    """
+  with_tool(() => {
+    expect run_command("--trace", input: input) == CommandResult { stdout: "{expected}\n" }
+  })
+}
+
+test "a script that undoes at an unknown tank plays nothing" with scenarios {
+  input = "{season_tanks}\nwaste farm.north 15\nshow\nundo farm.south\n"
+  with_tool(() => {
+    expect run_command("", input: input) == refused("line 6: there's no tank called farm.south")
+  })
+}
+
+test "a pressing that's undone still counts toward the limit" with scenarios {
+  input = "tank mill.vat 7\npress mill.vat 9223372036854775800\nundo mill.vat\npress mill.vat 1\n"
+  reason = "the opening stock and the oil pressed come to more than 9223372036854775807 liters"
+  with_tool(() => {
+    expect run_command("", input: input) == refused("line 4: {reason}")
+  })
+}

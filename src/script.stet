@@ -101,6 +101,7 @@ fn Script.parse_command(self, words: [Str]) -> Command {
     ["press", tank, liters] => :book(@parse_entry(:press, tank, liters, only_at: :mill))
     ["bottle", tank, liters] => :book(@parse_entry(:bottle, tank, liters, only_at: :bottler))
     ["waste", tank, liters] => :book(@parse_entry(:waste, tank, liters, only_at: none))
+    ["undo", tank] => :undo(@find_tank(tank))
     ["snapshot", site] => :snapshot(parse_site(site))
     ["wait", ticks] => :wait(parse_ticks(ticks))
     ["crashes", chance, "for", downtime] =>
@@ -139,6 +140,7 @@ table form_of(keyword: Str) -> Str? {
   "press"     => "press TANK LITERS"
   "bottle"    => "bottle TANK LITERS"
   "waste"     => "waste TANK LITERS"
+  "undo"      => "undo TANK"
   "snapshot"  => "snapshot SITE"
   "wait"      => "wait TICKS"
   "show"      => "nothing after show"

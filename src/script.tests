@@ -59,6 +59,7 @@ test "each command" {
   expect command("send mill.press farm.north 30") == :send(oil(:mill, :farm, 30))
   expect command("press mill.spare 30") == :book(entry(:press, :mill, 30, index: 1))
   expect command("waste farm.north 0") == :book(entry(:waste, :farm, 0))
+  expect command("undo mill.spare") == :undo(Tank { site: :mill, index: 1 })
   expect command("snapshot bottler") == :snapshot(:bottler)
   expect command("wait 1000000") == :wait(1_000_000)
   expect command("loss 100%") == :network(:loss(100))
@@ -97,6 +98,7 @@ test "a command with a word too many is told its form" {
     "press TANK LITERS",
     "bottle TANK LITERS",
     "waste TANK LITERS",
+    "undo TANK",
     "snapshot SITE",
     "wait TICKS",
     "reconcile SNAPSHOT SNAPSHOT",
@@ -129,6 +131,8 @@ test "a mistake is reported with its line" {
     ("bottle mill.press 0", `expected a tank at the bottler, but found "mill.press"`),
     ("waste farm.south 3", "there's no tank called farm.south"),
     ("waste farm.north -1", `expected whole liters, from 0 to 9223372036854775807, but found "-1"`),
+    ("undo", "expected undo TANK"),
+    ("undo farm.south", "there's no tank called farm.south"),
     ("tank mill.a -1", `expected whole liters, from 0 to 9223372036854775807, but found "-1"`),
     (
       "tank mill.a 9223372036854775000",
