@@ -56,6 +56,12 @@ pub fn Books.take_back(edit self, made: Posting) {
   @posting_count += 1
 }
 
+// Whether these books are later than the others, and count different entries. A tank's entries are
+// undone latest first, so while its latest one is the same, so are all the rest.
+pub fn Books.is_ahead_of(self, other: Books) -> Bool {
+  @posting_count > other.posting_count and @latest != other.latest
+}
+
 pub fn Books.liters(self, kind: EntryKind) -> Int { @sums[Int(kind)].sum() }
 
 // How much more oil has been pressed than bottled and wasted.

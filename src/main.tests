@@ -1047,3 +1047,65 @@ test "a pressing that's undone still counts toward the limit" with scenarios {
     expect run_command("", input: input) == refused("line 4: {reason}")
   })
 }
+
+test "an undo leaves an earlier count alone, and the next statement nets it" with scenarios {
+  input = """
+    {season_tanks}
+    press mill.vat 1200
+    waste farm.north 1500
+    snapshot farm
+    wait 5
+    undo mill.vat
+    undo farm.north
+    waste farm.north 15
+    snapshot farm
+    wait 5
+    reconcile farm-1 farm-2
+    reconcile farm-2 farm-1
+    """
+  with_tool(() => expect_output(input, """
+    == From farm-1 to farm-2
+      total of farm-1     5,640 L
+      pressed mill.vat   -1,200 L
+      wasted farm.north   1,485 L
+      total of farm-2     5,925 L
+    line 14 is refused: the mill recorded farm-2 after farm-1
+    == At the end, tick 10: 2 of 2 snapshots complete
+    snapshot farm-1: complete
+      mill.vat      2,100 L
+      farm.north    3,500 L
+      bottler.line     40 L
+      total         5,640 L
+      books: 5,940 L opening + 1,200 L pressed - 0 L bottled - 1,500 L wasted
+    snapshot farm-2: complete
+      mill.vat        900 L
+      farm.north    4,985 L
+      bottler.line     40 L
+      total         5,925 L
+      books: 5,940 L opening + 0 L pressed - 0 L bottled - 15 L wasted
+    """))
+}
+
+test "the largest season is undone exactly" with scenarios {
+  input = """
+    tank mill.a 7
+    press mill.a 9223372036854775800
+    waste mill.a 9223372036854775807
+    snapshot mill
+    undo mill.a
+    undo mill.a
+    snapshot mill
+    wait 3
+    reconcile mill-1 mill-2
+    """
+  expected = """
+    == From mill-1 to mill-2
+      total of mill-1                           0 L
+      pressed mill.a   -9,223,372,036,854,775,800 L
+      wasted mill.a     9,223,372,036,854,775,807 L
+      total of mill-2                           7 L
+    """
+  with_tool(() => {
+    expect run_command("", input: input).stdout.starts_with(expected)
+  })
+}

@@ -2,6 +2,7 @@
 //
 // A snapshot counts the first so many postings of each site's journal, and has their sums. So a
 // statement is the difference of two snapshots' sums, and needs no look at the entries themselves.
+// An undo of an entry that the first counts is netted into that entry's row.
 part proofs/statements
 
 import ./books { Books, EntryKind, oil_booked, signed }
@@ -37,7 +38,7 @@ pub spec fn oil_listed(kind: EntryKind, tank: Tank, rows: [Row]) -> Int {
 pub type Objection =
   | not_started(SnapshotName)
   | incomplete(SnapshotName)
-  | out_of_order(Site)  // it made an entry that the first snapshot counts and the second doesn't
+  | out_of_order(Site)  // it recorded the first after the second, and they count different entries
 
 // One end of a statement, with each site's books.
 data Balance { total: Int, books: [Frozen<Books>; 3] }
@@ -105,7 +106,7 @@ pub fn reconcile(cluster: Cluster, period: Period) -> Statement {
 
   second = balance_at(cluster, period.second)
   for site in Site.all {
-    if first.books[Int(site)].posting_count > second.books[Int(site)].posting_count {
+    if first.books[Int(site)].is_ahead_of(second.books[Int(site)]) {
       fail Objection.out_of_order(site)
     }
   }

@@ -91,3 +91,31 @@ test "the first snapshot has to be started and complete, and then the second" {
     ..,
   })
 }
+
+// The farm wastes 15 liters, and takes two snapshots with these commands between them.
+fn counted_around(commands: List<Command>) -> Simulation {
+  count: List<Command> = [:snapshot(:farm), :wait(5)]
+  firm_after([Command.book(spill)] + count + commands + count)
+}
+
+const spill = entry(:waste, :farm, 15)
+
+test "a statement runs forward over the undo of a counted entry, but not backward" {
+  firm = counted_around([:undo(spill.tank)])
+  expect between(firm, named(:farm, 1), named(:farm, 2))
+    == Statement { first_total: 1485, rows: [row(:waste, :farm, -15)], second_total: 1500 }
+  expect between(firm, named(:farm, 2), named(:farm, 1)) fails Objection.out_of_order(:farm)
+}
+
+test "an entry that's undone and made again is another entry" {
+  firm = counted_around([:undo(spill.tank), :book(spill)])
+  expect between(firm, named(:farm, 1), named(:farm, 2)).rows.is_empty()
+  expect between(firm, named(:farm, 2), named(:farm, 1)) fails Objection.out_of_order(:farm)
+}
+
+test "an entry that neither snapshot counts doesn't put them in order" {
+  firm = counted_around([:book(entry(:waste, :farm, 400)), :undo(spill.tank)])
+  (first, second) = each((1, 2), (2, 1))
+  expect between(firm, named(:farm, first), named(:farm, second))
+    == Statement { first_total: 1485, rows: [], second_total: 1485 }
+}
