@@ -12,6 +12,7 @@ type TankIndex = Int where 0 <= it < 2
 type Step =
   | send(from: Site, Slot, source: TankIndex, target: TankIndex)
   | book(EntryKind, Site, TankIndex, liters: u8)
+  | undo(Site, TankIndex)
   | start(Site)
   | transmit(Site, Slot)
   | deliver(choice: u8)
@@ -29,7 +30,7 @@ type Audit {
   time: Int = 0,
   levels: Map<Site, List<Liters>>,
   shipments: List<Shipment> = [],  // the nth is of n liters, so a tank's rise says which arrived
-  entries: List<Entry> = [],
+  entries: List<Entry> = [],       // without those that are undone
   started: List<SnapshotId> = [],
   recordings: Map<(SnapshotId, Site), Recording> = Map(),
 }
@@ -50,6 +51,7 @@ fn Audit.apply(edit self, step: Step) {
     :send(from, slot, source, target) =>
       @send(Tank { site: from, index: source }, Tank { site: neighbor(from, slot), index: target })
     :book(kind, site, index, liters) => @book(Entry { kind, tank: Tank { site, index }, liters })
+    :undo(site, index) => @undo(Tank { site, index })
     :start(site) => @started.push(@cluster.start_snapshot(site))
     :transmit(site, slot) => @in_flight.append(@cluster.transmit(site, slot, 2))
     :deliver(choice) => if @pick(choice) is some(id) { _ = @cluster.deliver(id) }
@@ -94,7 +96,19 @@ fn Audit.book(edit self, entry: Entry) {
   @entries.push(entry)
 }
 
-// The opening stock, and the entries that each site had made when it recorded.
+fn Audit.undo(edit self, tank: Tank) {
+  edit level = @levels[tank.site][tank.index]
+  if @entries.find_last_where(entry => entry.tank == tank and entry.liters > 0) is some(position)
+      and level >= change_of(@entries[position]) {
+    entry = @entries.remove(position)
+    expect @cluster.undo(tank) == entry
+    level -= change_of(entry)
+  } else {
+    expect @cluster.undo(tank) fails _
+  }
+}
+
+// The opening stock, and the entries that each site had made and not undone when it recorded.
 fn Audit.expected_total(self, id: SnapshotId) -> Int {
   opening_stock + Site.all.sum(site => @recordings[(id, site)].entries.sum(change_of))
 }
@@ -216,6 +230,9 @@ test "so do those of long runs, in which snapshots overlap" {
     for _ in 0..1500 {
       audit.apply(random_step(edit rng))
       if entry_rng.below(16) == 0 { audit.apply(random_entry(edit entry_rng)) }
+      if entry_rng.below(32) == 0 {
+        audit.apply(:undo(Site.all[entry_rng.below(3)], entry_rng.below(2)))
+      }
     }
 
     finished_amid_faults += audit.started.count(

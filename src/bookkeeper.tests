@@ -9,7 +9,7 @@ const opening_stock = tanks.sum(tank => tank.1)
 // Times are positions in the trace.
 data Shipment { source: Text, target: Text, left: Int, arrived: Int? }
 
-data Booking { site: Text, kind: Text, tank: Text, change: Int, time: Int }
+data Booking { site: Text, kind: Text, tank: Text, change: Int, time: Int, undone: Int? = none }
 
 data Count {
   recorded: Map<Text, Int> = Map(),    // when each site did
@@ -65,6 +65,7 @@ fn Books.enter(edit self, time: Int, words: [Str]) {
     [site, "presses", amount, "L", tank] => @book(time, site, "pressed", tank, amount)
     [site, "bottles", amount, "L", tank] => @book(time, site, "bottled", tank, "-{amount}")
     [site, "wastes", amount, "L", tank] => @book(time, site, "wasted", tank, "-{amount}")
+    [site, "undoes", kind, "of", amount, "L", tank] => @undo(time, site, kind, tank, amount)
     [site, "records", "its", "tanks", "for", name] => {
       edit count = @counts.get_or_insert(name, Count {})
       expect not count.recorded.has(site)
@@ -92,9 +93,26 @@ fn Books.book(edit self, time: Int, site: Str, kind: Str, tank: Str, amount: Str
   }
 }
 
+fn Books.undo(edit self, time: Int, site: Str, kind: Str, tank: Str, amount: Str) {
+  position =
+    @bookings.find_last_where(booking => "({booking.tank})" == tank and booking.undone is none)
+  edit latest = @bookings[position else panic("the tank has no entry to undo")]
+  expect latest.site == site and latest.kind.starts_with(kind)
+  expect latest.change.abs() == amount.to_int()
+  latest.undone = time
+}
+
+fn Booking.stood_at(self, time: Int) -> Bool {
+  @time < time and not (@undone is some(undone) and undone < time)
+}
+
 // Whether a complete snapshot, or the opening stock, counts an entry.
 fn Books.is_counted(self, booking: Booking, name: Str) -> Bool {
-  name != "opening" and booking.time < @counts[name].recorded[booking.site]
+  name != "opening" and booking.stood_at(@counts[name].recorded[booking.site])
+}
+
+fn Books.counted_only_by(self, name: Str, other: Str) -> List<Booking> {
+  @bookings.filter(booking => @is_counted(booking, name) and not @is_counted(booking, other))
 }
 
 fn Books.total(self, name: Str) -> Int {
@@ -120,9 +138,8 @@ fn Books.statement(self, line_number: Int) -> List<Text> {
     return ["line {line_number} is refused: {reason}"]
   }
 
-  new = @bookings.filter(
-    booking => @is_counted(booking, second) and not @is_counted(booking, first)
-  )
+  new = @counted_only_by(second, first)
+    + @counted_only_by(first, second).map(undone => Booking { ..undone, change: -undone.change })
   label: Text = if first == "opening" { "opening stock" } else { "total of {first}" }
   var rows: List<(Text, Int)> = [(label, @total(first))]
   for kind in kinds {
@@ -146,9 +163,12 @@ fn Books.objection(self, first: Str, second: Str) -> Text? {
     if count.parts.size < 3 { return "{name} is incomplete" }
   }
 
-  lost =
-    @bookings.filter(booking => @is_counted(booking, first) and not @is_counted(booking, second))
-  site = try sites.first_where(site => lost.any(booking => booking.site == site))
+  if first == "opening" { return none }
+  disputed = @counted_only_by(first, second) + @counted_only_by(second, first)
+  site = try sites.first_where(
+    site => @counts[first].recorded[site] > @counts[second].recorded[site]
+      and disputed.any(booking => booking.site == site)
+  )
   "the {site} recorded {first} after {second}"
 }
 
@@ -228,7 +248,7 @@ fn Books.change(self, tank: Str, time: Int) -> Int {
   }
 
   for booking in @bookings {
-    if booking.tank == tank and booking.time < time { change += booking.change }
+    if booking.tank == tank and booking.stood_at(time) { change += booking.change }
   }
 
   change

@@ -29,12 +29,14 @@ pub const tanks: List<(Text, Int)> = [
 pub fn random_script(seed: Int) -> Text {
   var rng = random.new(seed), lines: List<Text> = ["seed {seed}"]
   for (name, liters) in tanks { lines.push("tank {name} {liters}") }
-  var books_rng = random.new(~seed)
+  var books_rng = random.new(~seed), undo_rng = random.new(seed ^ 1)
   for _ in 0..300 {
     lines.push(random_line(lines.size + 1, edit rng))
     if books_rng.below(4) == 0 {
       lines.push(random_bookkeeping(lines.size + 1, edit books_rng))
     }
+
+    if undo_rng.below(12) == 0 { lines += random_undo(edit undo_rng) }
   }
 
   lines += ["loss 0%", "repeats 0%", "delays 1", "crashes 0% for 1"]
@@ -85,6 +87,12 @@ fn random_bookkeeping(number: Int, edit rng: random.Rng) -> Text {
     15..=16 => "reconcile opening {random_snapshot(number, edit rng)}"
     else => "reconcile {random_snapshot(number, edit rng)} {random_snapshot(number, edit rng)}"
   }
+}
+
+// Some slips are taken back at once.
+fn random_undo(edit rng: random.Rng) -> List<Text> {
+  tank = random_tank(Site.all[rng.below(3)], edit rng)
+  if rng.below(3) == 0 { ["waste {tank} 9", "undo {tank}"] } else { ["undo {tank}"] }
 }
 
 // A snapshot that has probably been started by this line.

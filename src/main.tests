@@ -299,9 +299,14 @@ test "they also have every kind of row in a statement, and of refusal" with scen
       "is refused: the mill recorded ",
       "is refused: the farm recorded ",
       "is refused: the bottler recorded ",
+      " has no entry to undo\n",
     ] {
       expect printed.contains(words)
     }
+
+    // These are rows for entries that were counted and then undone.
+    expect printed.lines().any(line => line.starts_with("  pressed ") and line.contains("-"))
+    expect printed.lines().any(line => line.starts_with("  wasted ") and not line.contains("-"))
   })
 }
 

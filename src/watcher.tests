@@ -37,6 +37,10 @@ fn Watcher.run(edit self, command: Command) {
   var events = List<(Int, Event)>(), refusal: Refusal? = none
   @firm.run(command, (tick, event) => events.push((tick, event))) catch e { refusal = e }
   expect refusal == expected
+  if command is :undo(_) and refusal is some(:not_enough_oil(_, _)) {
+    @rare.add("an undo of a pressing whose oil has gone")
+  }
+
   if refusal is none { @follow_command(command, events.map(((_, event)) => event)) }
   for (tick, event) in events { @follow_event(tick, event) }
 
@@ -253,5 +257,6 @@ test "those runs reach the rare cases" {
     "a planned crash before saving",
     "a planned crash before sending",
     "a send to a site that's down by chance, while counting",
+    "an undo of a pressing whose oil has gone",
   ]
 }

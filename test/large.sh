@@ -105,3 +105,19 @@ awk '
   /^  total of/ && sum != liters() { print FNR, sum; failed = 1 }
   END { exit failed || statements != 10000 || unexplained != 0 }
 ' season out
+
+echo "a million entries that are all counted and then undone, with a statement every 100 undos"
+awk 'BEGIN {
+  print "tank farm.deep 100000000\ntank farm.busy 1"
+  for (i = 0; i < 1000000; i++) print "waste farm.deep", 1 + i % 50
+  print "snapshot farm"
+  for (i = 1; i <= 10000; i++) {
+    for (j = 0; j < 100; j++) print "undo farm.deep"
+    print "waste farm.busy 1\ncrash farm\nrestart farm\nundo farm.busy"
+    print "snapshot farm\nwait 5\nreconcile farm-" i, "farm-" (i + 1)
+  }
+  print "undo farm.deep"
+}' | timeout 60 "$PROGRAM" > out || { echo "it exited with $?, where 124 means too slow"; exit 1; }
+[ "$(grep -c '^  wasted farm.deep  *2,550 L$' out)" = 10000 ]
+[ "$(grep refused out)" = "line 2070004 is refused: farm.deep has no entry to undo" ]
+tail -n 1 out | grep -q '^  total  *100,000,001 L$'
