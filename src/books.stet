@@ -2,6 +2,8 @@
 //
 // Nothing in a journal is rubbed out, so its start still says what an earlier snapshot counts. An
 // undo is added to it like an entry, and an entry "stands" until it's undone.
+part proofs/undoing
+
 import ./stock { Liters, Site, Tank }
 
 pub table EntryKind | sign: Int | present: Str | past: Str {
@@ -81,10 +83,62 @@ pub spec fn oil_booked(kind: EntryKind, tank: Tank, postings: [Posting]) -> Int 
   })
 }
 
-// Whether each sum is that of just its own kind and tank, in the first `posting_count` of a
-// journal.
+// The positions of a tank's standing entries, oldest first.
+pub spec fn standing(tank: Tank, journal: [Posting]) -> [Int] {
+  claim every position in result {
+    0 <= position < journal.size
+      and journal[position].entry.tank == tank
+      and not journal[position].is_undo
+  }
+
+  claim every later in 0..result.size {
+    every before in 0..later { result[before] < result[later] }
+  }
+
+  last = journal.last() else return []
+  earlier = standing(tank, journal[..journal.size - 1])
+  if last.entry.tank != tank { return earlier }
+  if last.is_undo { earlier[..max(earlier.size - 1, 0)] } else { earlier + [journal.size - 1] }
+}
+
+// The oil in the entries of one kind that are at these positions.
+pub spec fn oil_at(kind: EntryKind, positions: [Int], journal: [Posting]) -> Int {
+  positions.sum(position => if journal.get(position) is some(made) and made.entry.kind == kind {
+    made.entry.liters
+  } else {
+    0
+  })
+}
+
+pub spec fn Posting.undoes(self, position: Int) -> Bool { @is_undo and @previous == position }
+
+// Whether a posting names its tank's latest standing entry, and if it's an undo, is of just that.
+pub spec fn Posting.can_follow(self, journal: [Posting]) -> Bool {
+  latest = standing(@entry.tank, journal).last()
+  @previous == latest
+    and (not @is_undo or latest is some(position) and journal[position].entry == @entry)
+}
+
+pub spec fn is_well_kept(journal: [Posting]) -> Bool {
+  claim result == every position, posting in journal { posting.can_follow(journal[..position]) }
+
+  last = journal.last() else return true
+  earlier = journal[..journal.size - 1]
+  is_well_kept(earlier) and last.can_follow(earlier)
+}
+
+// Whether they know which entry of each tank was the latest, as of the first `posting_count`.
+spec fn Books.knows_latest(self, site: Site, tank_count: Int, journal: [Posting]) -> Bool {
+  @posting_count <= journal.size
+    and @latest.size == tank_count
+    and every index, position in @latest {
+      position == standing(Tank { site, index }, journal[..@posting_count]).last()
+    }
+}
+
+// Whether, as well, each sum is that of just its own kind and tank in those postings.
 pub spec fn Books.sums_up(self, site: Site, tank_count: Int, journal: [Posting]) -> Bool {
-  @posting_count <= journal.size and every kind: EntryKind {
+  @knows_latest(site, tank_count, journal) and every kind: EntryKind {
     @sums[Int(kind)].size == tank_count and every index, liters in @sums[Int(kind)] {
       liters == oil_booked(kind, Tank { site, index }, journal[..@posting_count])
     }

@@ -151,9 +151,22 @@ pub spec fn Cluster.has_entered(self, before: Cluster, entry: Entry) -> Bool {
 }
 
 pub fn Cluster.undo(edit self, tank: Tank) -> Entry {
+  // Whatever snapshots are under way, it's up to the tank's own ledger.
+  claim succeeds == (old self).node(tank.site).ledger.can_undo(tank)
   claim if fails { identical(self, old self) }
+  claim if succeeds { @has_undone(old self, tank) }
 
   @nodes[Int(tank.site)].undo(tank)
+}
+
+// Whether an undo of the tank's latest standing entry has been added to its own site's journal, and
+// nothing to any other.
+pub spec fn Cluster.has_undone(self, before: Cluster, tank: Tank) -> Bool {
+  ledger = before.node(tank.site).ledger
+  ledger.next_to_undo(tank) is some(entry) and every site: Site {
+    added: [Posting] = if site == tank.site { [ledger.posting_for(entry, true)] } else { [] }
+    @journal(site) == before.journal(site) + added
+  }
 }
 
 pub fn Cluster.start_snapshot(edit self, site: Site) -> SnapshotId {

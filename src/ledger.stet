@@ -6,7 +6,7 @@
 // gets from a neighbor between then and that neighbor's marker was in transit.
 part proofs/recordings
 
-import ./books { Books, Entry, Posting }
+import ./books { Books, Entry, Posting, is_well_kept, standing, the_previous_entry_is_next }
 import ./link { Link, Message, transfers_in }
 import ./snapshot { Cut, Part, Progress, Snapshot, SnapshotId }
 import ./stock { Liters, Site, Slot, Tank, Transfer, neighbor }
@@ -45,6 +45,9 @@ pub type Ledger {
   }
   claim @books.posting_count == @journal.size and @books.sums_up(@site, @opening.size, @journal)
   claim every _, part in @recordings { part.books.sums_up(@site, @opening.size, @journal) }
+
+  // Each undo took back what was then its tank's latest standing entry, to the liter.
+  claim is_well_kept(@journal)
 
   claim every slot: Slot {
     every number, message in @links[slot].sent { is_backed(@recordings, slot, number, message) }
@@ -158,6 +161,15 @@ pub spec fn Ledger.follows(self, before: Ledger) -> Bool {
   }
 }
 
+pub spec fn Ledger.next_to_undo(self, tank: Tank) -> Entry? {
+  @journal[try standing(tank, @journal).last()].entry
+}
+
+pub spec fn Ledger.can_undo(self, tank: Tank) -> Bool {
+  @next_to_undo(tank) is some(entry)
+    and (entry.kind is not :press or entry.liters <= (@levels.get(tank.index) else 0))
+}
+
 // The posting that would make an entry now, or undo it.
 pub spec fn Ledger.posting_for(self, entry: Entry, is_undo: Bool) -> Posting {
   Posting { entry, is_undo, previous: @books.latest.get(entry.tank.index) else none }
@@ -232,9 +244,21 @@ pub fn Ledger.book(edit self, entry: Entry) {
 // Takes back a tank's latest standing entry, and returns it.
 pub fn Ledger.undo(edit self, tank: Tank) -> Entry {
   require tank.site == @site and tank.index < @levels.size
+
+  // Only a lack of entries, or of the oil that was pressed, stops an undo.
+  claim succeeds == (old self).can_undo(tank)
   claim if fails { identical(self, old self) }
+
+  // That one entry is taken back, to the liter, and no neighbor is told.
+  claim if succeeds {
+    (old self).next_to_undo(tank) == result
+      and @levels == adjusted(old @levels, tank.index, -result.change())
+      and @journal == old @journal + [(old self).posting_for(result, true)]
+  }
+
   claim identical(@links, old @links)
 
+  proof the_previous_entry_is_next(tank, @journal)
   position = @books.latest[tank.index] else fail NothingToUndo {}
   made = @journal[position]
   available = @levels[tank.index]

@@ -102,6 +102,15 @@ pub fn Simulation.run(edit self, command: Command, observe: fn(Int, Event)) {
 
   claim if command is :book(entry) and succeeds { @cluster.has_entered(old @cluster, entry) }
 
+  // The same goes for an undo.
+  claim if command is :undo(tank) {
+    fails
+      == ((old @statuses)[Int(tank.site)] is :down(_)
+        or not (old @cluster).node(tank.site).ledger.can_undo(tank))
+  }
+
+  claim if command is :undo(tank) and succeeds { @cluster.has_undone(old @cluster, tank) }
+
   // Any site that's running can start a snapshot.
   claim if command is :snapshot(site) { fails == ((old @statuses)[Int(site)] is :down(_)) }
 

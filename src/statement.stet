@@ -5,7 +5,10 @@
 // An undo of an entry that the first counts is netted into that entry's row.
 part proofs/statements
 
-import ./books { Books, EntryKind, oil_booked, signed }
+import ./books {
+  Books, EntryKind, Posting, is_well_kept, oil_booked, only_standing_entries_count, signed,
+  standing, the_latest_entry_settles_the_rest,
+}
 import ./cluster { Cluster }
 import ./snapshot { SnapshotId }
 import ./stock { Liters, Site, Tank }
@@ -56,6 +59,14 @@ pub spec fn postings_before(cluster: Cluster, site: Site, name: SnapshotName?) -
   }
 }
 
+// Whether a statement may run from one place in a journal to another: forward, or else back to
+// where just the same entries stood.
+pub spec fn is_in_order(journal: [Posting], start: Int, end: Int) -> Bool {
+  start <= end or every tank: Tank {
+    standing(tank, journal.first_items(start)) == standing(tank, journal.first_items(end))
+  }
+}
+
 // Fails with an Objection.
 pub fn reconcile(cluster: Cluster, period: Period) -> Statement {
   // The totals are the snapshots' own, and the rows lead from one to the other.
@@ -75,26 +86,31 @@ pub fn reconcile(cluster: Cluster, period: Period) -> Statement {
     result.first_total + result.rows.sum(row => change_by(row)) == result.second_total
   }
 
-  // The rows have just the entries that each site made between its two recordings. So a statement
-  // that follows on from this one begins at the very entry where this one ends.
+  // The rows have just the entries and undos that each site made between its two recordings. So a
+  // statement that follows on from this one begins at the very posting where this one ends. If a
+  // site recorded the second one first, nothing that it did in between has lasted.
   claim if succeeds {
     every tank: Tank {
       journal = cluster.journal(tank.site)
       start = postings_before(cluster, tank.site, period.first)
       end = postings_before(cluster, tank.site, period.second)
-      0 <= start <= end <= journal.size and every kind: EntryKind {
-        oil_listed(kind, tank, result.rows) == oil_booked(kind, tank, journal[start..end])
+      0 <= start <= journal.size and 0 <= end <= journal.size and every kind: EntryKind {
+        oil_listed(kind, tank, result.rows)
+          == if start <= end { oil_booked(kind, tank, journal[start..end]) } else { 0 }
       }
     }
   }
 
-  // Given complete snapshots, only an entry that the first counts and the second doesn't stops it.
+  // Given complete snapshots, all that stops it is a site that recorded the second one first, where
+  // they count different entries.
   claim if (period.first is none
         or period.first?.id is some(id) and cluster.snapshot(id).total() is not none)
       and period.second.id is some(second_id)
       and cluster.snapshot(second_id).total() is not none {
     succeeds == every site: Site {
-      postings_before(cluster, site, period.first) <= postings_before(cluster, site, period.second)
+      start = postings_before(cluster, site, period.first)
+      end = postings_before(cluster, site, period.second)
+      is_in_order(cluster.journal(site), start, end)
     }
   }
 
@@ -105,6 +121,15 @@ pub fn reconcile(cluster: Cluster, period: Period) -> Statement {
   }
 
   second = balance_at(cluster, period.second)
+  prove every site: Site {
+    before = first.books[Int(site)]
+    after = second.books[Int(site)]
+    before.is_ahead_of(after)
+      != is_in_order(cluster.journal(site), before.posting_count, after.posting_count)
+  } by {
+    the_latest_entries_settle_the_order(cluster, first, second, site)
+  }
+
   for site in Site.all {
     if first.books[Int(site)].is_ahead_of(second.books[Int(site)]) {
       fail Objection.out_of_order(site)
@@ -118,7 +143,12 @@ pub fn reconcile(cluster: Cluster, period: Period) -> Statement {
     every kind: EntryKind {
       start = first.books[Int(tank.site)].posting_count
       end = second.books[Int(tank.site)].posting_count
-      oil_listed(kind, tank, rows) == oil_booked(kind, tank, cluster.journal(tank.site)[start..end])
+      oil_listed(kind, tank, rows)
+        == if start <= end {
+          oil_booked(kind, tank, cluster.journal(tank.site)[start..end])
+        } else {
+          0
+        }
     }
   } by {
     growth_is_the_entries_between(cluster, first, second, kind, tank)
