@@ -5,8 +5,8 @@
   undone?** The ticket for `undo` doesn't say. The first snapshot keeps its figures, so the rows
   can't leave the entry out and still lead to the second total (rule 12). For now, the undo is
   netted into the row of the entry's own kind and tank, which may then have the opposite sign. If
-  farm-1 counts a waste of 1,500 L that's then put right to 15 L, the statement from farm-1 to farm-2
-  has `wasted farm.north  1,485 L`. Would the bookkeeper rather have a row of its own for that?
+  farm-1 counts a waste of 1,500 L that's then put right to 15 L, the statement from farm-1 to
+  farm-2 has `wasted farm.north  1,485 L`. Would the bookkeeper rather it had its own row?
 
 ## The owner's decisions
 - There are exactly three sites, and each is a neighbor of the other two.
@@ -32,8 +32,8 @@
 8. A script plays the same whichever line ends it uses.
 9. Each site that's missing from a snapshot has exactly one line that says why, and what it says is
    true at that moment. A complete snapshot has none.
-10. A snapshot counts an entry just if the entry's own site had made it, and not undone it, when that
-    site recorded, whenever the snapshot was started. A later `undo` changes none of its figures.
+10. A snapshot counts an entry just if the entry's own site had made it, and not undone it, when
+    that site recorded, whenever the snapshot was started. A later `undo` doesn't revise it.
 11. A complete snapshot's total is exactly the opening stock, plus the oil that it counts as
     pressed, less what it counts as bottled and wasted, whatever is lost, late or crashes.
 12. A statement's rows lead exactly from one complete snapshot's total, or the opening stock, to the

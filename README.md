@@ -41,8 +41,8 @@ say how all three sites stand now. Any figures below them are from the parts tha
 
 ## The books
 `press`, `bottle` and `waste` make entries. A snapshot counts an entry just if the entry's own site
-made it before that site recorded. If it counts any that aren't of 0 liters, a complete snapshot
-explains its total by them:
+had made it, and not undone it, when that site recorded. If it counts any that aren't of 0 liters, a
+complete snapshot explains its total by them:
 
       books: 5,940 L opening + 1,200 L pressed - 300 L bottled - 15 L wasted
 
@@ -56,8 +56,27 @@ explains its total by them:
       total of farm-2       6,825 L
 
 It has a row for each kind and tank whose sum isn't 0. The two may have different starters, or be
-the same snapshot, and their sites may be down. It's refused unless both are complete and the second
-counts every entry that the first does. Overlapping snapshots can fail that both ways round.
+the same snapshot, and their sites may be down. It's refused unless both are complete. It's also
+refused if a site recorded the first after the second, and they count different entries of that
+site's. For overlapping snapshots, that can be so both ways round.
+
+## Taking back an entry
+`undo farm.north` takes back that tank's latest entry that hasn't been undone yet, and later
+snapshots leave it out. After these lines, the books say 0 L pressed and 15 L wasted:
+
+    waste farm.north 1500
+    undo farm.north
+    waste farm.north 15
+
+Another `undo` takes back the entry before. Refused entries and those of 0 liters are passed over,
+and transfers are never undone. It's refused if the site is down, the tank has no entry to undo, or
+it would take more pressed oil than the tank now holds.
+
+A site that recorded before the `undo` keeps the entry in that snapshot. A statement from there nets
+the undo into the entry's own row, which may then have the opposite sign. If farm-1 had counted the
+1,500 L above, the next statement would give the difference back:
+
+      wasted farm.north  1,485 L
 
 ## Scripts
 A script has a command on each line, and `#` starts a comment. A line ends at LF, CR LF or a lone
@@ -73,6 +92,7 @@ script says otherwise.
 | `press mill.vat 1200` | Adds oil to a tank at the mill |
 | `bottle bottler.line 300` | Takes oil from a tank at the bottler |
 | `waste farm.north 15` | Writes off lees or a spill, at any site |
+| `undo farm.north` | Takes back that tank's latest entry that hasn't been undone |
 | `snapshot farm` | Starts a snapshot there. The farm's are called farm-1, farm-2 and so on |
 | `wait 10` | Lets time pass |
 | `show` | Prints the snapshots so far, as the end of the script does |
@@ -97,7 +117,8 @@ cut its link before it's sent, and `mend` the link when it should get through.
   sends its part to the site that started the snapshot. Snapshots can overlap freely.
 - **Books** (src/books.stet) are a site's running sums of its entries, by kind and tank. It records
   them with its tanks, and they reach the starter in its part. A statement (src/statement.stet) is
-  the difference of two snapshots' sums.
+  the difference of two snapshots' sums. An undo is added to the site's journal, and takes its entry
+  out of the sums. Each entry points to its tank's previous one, so an undo takes no search.
 - **Links** (src/node.stet) number transfers, markers and parts in one sequence. A message that
   comes early is held until its turn, a repeat is ignored, and what isn't acknowledged is resent.
 - **Crashes** take a site's memory, which has its held messages and its timers, and leave its
@@ -112,7 +133,8 @@ These hold for every order in which packets are delivered, lost or repeated and 
 **Snapshots**
 - A snapshot's total is exactly the opening stock, plus the oil that it counts as pressed, less what
   it counts as bottled and wasted.
-- For each kind and tank, it counts just the entries that the site had made when it recorded.
+- For each kind and tank, it counts just the entries that the site had made, and not undone, when it
+  recorded.
 - Each tank's figure is what that tank held when its site recorded. A recording is never dropped or
   revised.
 - On each link, a snapshot lists as in transit just the transfers that left before the sender
@@ -129,27 +151,34 @@ These hold for every order in which packets are delivered, lost or repeated and 
 **Transfers**
 - A transfer is logged once and as it was given, on the link to the site that it names. No snapshot,
   packet or crash adds a transfer or takes one back.
-- Each tank holds its opening stock and what its entries come to, less the oil that was sent from
-  it, plus the oil that named it and has been saved. The oil in the tanks and on its way always adds
-  up to the opening stock, plus what's been pressed, less what's been bottled and wasted.
+- Each tank holds its opening stock and what its entries come to, apart from those undone, less the
+  oil that was sent from it, plus the oil that named it and has been saved. That's never less than 0
+  liters. The oil in the tanks and on its way always adds up to the opening stock, plus what's been
+  pressed, less what's been bottled and wasted.
 - A site takes a neighbor's messages in order, and none twice. None counts as acknowledged until
   it's saved.
 
 **Entries and statements**
 - An entry is saved at once, as it was given, and at its own site alone. It queues no message, and
   one of 0 liters isn't kept. No snapshot, packet or crash adds an entry or loses one.
+- An undo takes back just its tank's latest entry that hasn't been undone, to the liter, and no
+  entry is taken back twice. It's saved at once, at its own site alone, and queues no message. No
+  snapshot, packet or crash adds an undo or loses one.
 - A statement's two totals are those of the complete snapshots that it names, or the opening stock,
   and its rows lead exactly from one to the other.
 - For each kind and tank, its rows come to just the entries that the site made between its two
-  recordings. So statements that follow on from each other count no entry twice, and skip none.
-- Between complete snapshots, it's refused just if the first counts an entry that the second
-  doesn't.
+  recordings, less those that it undid between them. So statements that follow on from each other
+  count no entry twice, and skip none.
+- Between complete snapshots, it's refused just if a site recorded the first after the second, and
+  they count different entries of that site's.
 
 **The simulation**
 - A `send` is refused only if the sending site is down or its tank holds too little, whatever is
   being counted and whether or not the other site is down. An entry is refused only if its site is
-  down or it takes more than its tank holds. A `snapshot` is refused only at a site that's down, and
-  otherwise that site records its tanks. A refused command changes nothing.
+  down or it takes more than its tank holds. An `undo` is refused only if its site is down, its tank
+  has no entry to undo, or it would take more pressed oil than the tank holds. A `snapshot` is
+  refused only at a site that's down, and otherwise that site records its tanks. A refused command
+  changes nothing.
 - A site that's down has no memory, whether it crashed by the script or by chance. Losing its memory
   leaves its ledger as it was.
 
@@ -173,12 +202,14 @@ that showing a snapshot or a statement only reads the simulation.
 - All that's printed, including that every snapshot is shown, that each figure stands beside the
   right tank's name, and that each missing site gets its one line, with ` (down)` where it belongs.
   So are the `books:` line, that a statement has one row for each sum that isn't 0, the order of its
-  rows, and which reason and site its refusal names. The reports of random scripts are compared with
-  what a bookkeeper works out by name (src/bookkeeper.tests).
+  rows, which reason and site its refusal names, and which reason a refused `undo` gives. The
+  reports of random scripts are compared with what a bookkeeper works out by name
+  (src/bookkeeper.tests).
 - Reading scripts and options, whatever the line ends, giving each site the script's opening stock,
   and that a seed replays its run. That includes where oil may be pressed and bottled, and the limit
   on pressing that keeps every sum in range.
 - Resending stays quick, however long the backlog and however large a part is. Outages of a million
   ticks, with 200,000 transfers waiting or in transit, have to end within a minute (test/large.sh).
 - Large runs: a million transfers with nearly 10,000 snapshots take about 2 s and 300 MB. A million
-  entries with 10,000 snapshots and statements take about 1 s and 150 MB.
+  entries with 10,000 snapshots and statements take about 1 s and 170 MB, and undoing them all takes
+  no longer.
