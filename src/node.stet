@@ -139,6 +139,12 @@ pub fn Node.save_next(edit self, slot: Slot) {
 
   message = @sessions[slot].held.swap_remove(@ledger.links[slot].received.size) else return
   @ledger.receive(slot, message)
+
+  // This spares the prover a long search.
+  prove every side: Slot {
+    before.ledger.links[side].sent.is_prefix_of(@ledger.links[side].sent)
+  }
+
   @sessions[slot].owes_ack = true
 }
 
