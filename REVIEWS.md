@@ -55,3 +55,38 @@ All have since been decided, and NOTES.md has the answers.
   its accent encoded in two ways. Both are counted rightly, but their rows look the same.
 - **Should lines that end in a lone CR be read?** Such a file is one line, so if it starts with a
   comment, it plays nothing and exits with 0.
+
+## 2027-01-06, second independent review, after entries, statements and `undo`
+Tried, through the built program:
+- 4,000 random scripts with every command and fault, mixed line ends, and amounts near 63 bits,
+  against a separate tally that took only the timing from `--trace`. It checked every snapshot,
+  reason, `books:` line, statement and refusal, including 26,000 undos and 36,000 statements. Once
+  the faults stopped, every transfer arrived and every snapshot finished.
+- 2^63 - 1 liters pressed, sent, bottled, wasted and undone, with a statement across each step.
+- Odd names, numbers and line ends, a byte-order mark, a script twice over or cut short, a link, a
+  folder, a full disk, and the program's output as its input.
+- 20,000 tanks, a million refused undos, 400,000 planned faults, 100 million idle ticks (10 s), and
+  10,000 statements of a snapshot with 200,000 transfers in transit (8 s).
+
+### Bugs
+None found.
+
+### Claims
+README.md said that a statement takes off just the undos of entries made between its snapshots. It
+also takes off those of earlier entries, as its claim says. And a snapshot is sure of a total once
+every queued message is saved, and not just every one that's left its site. README.md now says
+both. It also says that the proofs assume that no crash tears a save, and don't cover playing each
+line once and in order.
+
+### For the owner to decide
+- **Should a statement mark oil that an `undo` gave back?** This is the open question in NOTES.md.
+  The rows add up, but only a missing minus sign shows that `wasted farm.north  1,485 L` is oil
+  regained, so it's easily read as a loss. It also hides the 15 L that was wasted in that period.
+- **Should `undo` pass over a refused entry without a word?** The ticket asks for that. But after
+  `waste farm.north 15`, a mistyped `waste farm.north 9000` that's refused, and `undo farm.north`,
+  it's the good entry that's gone. Only `--trace` says which one was taken back.
+- **Is it all right that many snapshots during one long outage take gigabytes?** NOTES.md says only
+  that memory grows with the run. Give `crash bottler` and `cut mill farm`, then 1,000 rounds of 50
+  transfers from the mill to the farm, `snapshot farm` and `wait 1`, and then `mend mill farm` and
+  `wait 10000`. That takes 1.5 GB to print 4,000 lines, and 2,000 rounds of 100 take 12 GB. Both end
+  within 3 s. Were the bottler restarted, those snapshots would list 25 and 200 million rows.
