@@ -128,7 +128,9 @@ cut its link before it's sent, and `mend` the link when it should get through.
 src/cluster.stet joins the three nodes, and src/simulation.stet and src/network.stet add time and luck.
 
 ## What's proved
-These hold for every order in which packets are delivered, lost or repeated and sites crash.
+These hold for every order in which packets are delivered, lost or repeated and sites crash. They
+assume that a crash never leaves a save half done. A message is a transfer, a marker or a site's
+part of a snapshot. Its sender queues it, and it has arrived only once its receiver has saved it.
 
 **Snapshots**
 - A snapshot's total is exactly the opening stock, plus the oil that it counts as pressed, less what
@@ -137,24 +139,24 @@ These hold for every order in which packets are delivered, lost or repeated and 
   recorded.
 - Each tank's figure is what that tank held when its site recorded. A recording is never dropped or
   revised.
-- On each link, a snapshot lists as in transit just the transfers that left before the sender
-  recorded and hadn't been credited when the receiver did. No site records oil that left after its
-  sender recorded.
+- A snapshot lists as in transit just the transfers that left their tank before the sender recorded,
+  and hadn't arrived when the receiver did. No site records oil that left after its sender recorded.
 - A snapshot has a total only if it has the finished part of all three sites. It does have one
-  whenever every message that's been sent has been saved by its receiver.
+  whenever every queued message has arrived.
 - The sites that it lists as missing are just those whose parts it lacks, once each and in order.
 - The reason that's worked out for a missing site is true. The site "has not recorded" just if it
   hasn't, and "has finished" just if it has saved both markers. Otherwise it awaits just the
-  neighbors whose markers it hasn't saved. A missing site that has finished is never the starter,
-  and has queued its part for the starter, which hasn't saved it.
+  neighbors whose markers it hasn't saved. If a missing site has finished, it isn't the starter, and
+  its part is queued but hasn't arrived.
 
 **Transfers**
-- A transfer is logged once and as it was given, on the link to the site that it names. No snapshot,
-  packet or crash adds a transfer or takes one back.
-- Each tank holds its opening stock and what its entries come to, apart from those undone, less the
-  oil that was sent from it, plus the oil that named it and has been saved. That's never less than 0
-  liters. The oil in the tanks and on its way always adds up to the opening stock, plus what's been
-  pressed, less what's been bottled and wasted.
+- A transfer is queued once, as it was given, for the site that it names. No snapshot, packet or
+  crash adds a transfer or takes one back.
+- Each tank holds its opening stock, plus the oil that was pressed into it or has arrived for it,
+  less the oil that was sent, bottled or wasted from it. Undone entries don't count.
+- No tank ever holds less than 0 liters.
+- The oil in the tanks and on its way always adds up to the opening stock, plus what's been pressed,
+  less what's been bottled and wasted. Undone entries don't count here either.
 - A site takes a neighbor's messages in order, and none twice. None counts as acknowledged until
   it's saved.
 
@@ -166,19 +168,19 @@ These hold for every order in which packets are delivered, lost or repeated and 
   snapshot, packet or crash adds an undo or loses one.
 - A statement's two totals are those of the complete snapshots that it names, or the opening stock,
   and its rows lead exactly from one to the other.
-- For each kind and tank, its rows come to just the entries that the site made between its two
-  recordings, less those that it undid between them. So statements that follow on from each other
-  count no entry twice, and skip none.
-- Between complete snapshots, it's refused just if a site recorded the first after the second, and
-  they count different entries of that site's.
+- For each kind and tank, a statement's rows come to just the entries that the site made between its
+  two recordings, less any that it undid in that time, even ones made earlier. So statements that
+  follow on from each other count no entry or undo twice, and skip none.
+- A statement between complete snapshots is refused just if a site recorded the first after the
+  second, and they count different entries of that site's.
 
 **The simulation**
-- A `send` is refused only if the sending site is down or its tank holds too little, whatever is
-  being counted and whether or not the other site is down. An entry is refused only if its site is
-  down or it takes more than its tank holds. An `undo` is refused only if its site is down, its tank
-  has no entry to undo, or it would take more pressed oil than the tank holds. A `snapshot` is
-  refused only at a site that's down, and otherwise that site records its tanks. A refused command
-  changes nothing.
+- A `send` or an entry is refused just if its own site is down, or it takes more than its tank
+  holds. It's never refused because of a snapshot, or because another site is down.
+- An `undo` is refused just if its site is down, its tank has no entry to undo, or it would take
+  more pressed oil than the tank holds.
+- A `snapshot` is refused just if its site is down. Otherwise that site records its tanks.
+- A refused command changes nothing.
 - A site that's down has no memory, whether it crashed by the script or by chance. Losing its memory
   leaves its ledger as it was.
 
@@ -206,8 +208,8 @@ that showing a snapshot or a statement only reads the simulation.
   reports of random scripts are compared with what a bookkeeper works out by name
   (src/bookkeeper.tests).
 - Reading scripts and options, whatever the line ends, giving each site the script's opening stock,
-  and that a seed replays its run. That includes where oil may be pressed and bottled, and the limit
-  on pressing that keeps every sum in range.
+  playing each line once and in order, and that a seed replays its run. That includes where oil may
+  be pressed and bottled, and the limit on pressing that keeps every sum in range.
 - Resending stays quick, however long the backlog and however large a part is. Outages of a million
   ticks, with 200,000 transfers waiting or in transit, have to end within a minute (test/large.sh).
 - Large runs: a million transfers with nearly 10,000 snapshots take about 2 s and 300 MB. A million
