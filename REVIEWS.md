@@ -90,3 +90,44 @@ line once and in order.
   transfers from the mill to the farm, `snapshot farm` and `wait 1`, and then `mend mill farm` and
   `wait 10000`. That takes 1.5 GB to print 4,000 lines, and 2,000 rounds of 100 take 12 GB. Both end
   within 3 s. Were the bottler restarted, those snapshots would list 25 and 200 million rows.
+
+## 2027-01-06, third independent review, of the clock, the faults and the command line
+The second review took its timing from `--trace`, so this one checked that timing. Tried, through
+the built program:
+- 5,000 random scripts whose faults are planned, or set to 0% or 100%, against a model of the whole
+  run. All 3.3 million lines matched, with every packet, resend, crash and restart at its tick, and
+  backlogs on both sides of 64. The model was written after reading the code, so it could share a
+  misreading.
+- The rates of `loss`, `repeats` and `crashes`, from 1% to 99% (50% for crashes), and the spread of
+  delays and downtimes. Each was within a percentage point of what was asked for.
+- 1,000 scripts with luck. Leaving out `show`, `reconcile`, refused lines or `--trace`, splitting
+  each `wait`, and moving the seed into the script changed nothing in the run.
+- 1,500 scripts with no `undo` against the build from before it, and 1,500 with no entries against
+  the build from before those. They print and trace the same, byte for byte.
+- 20,000 scripts with one word damaged. None panicked, no wrong word was accepted, and each mistake
+  gave one line and played nothing.
+- Extreme seeds, wrong options, odd file names, a slow pipe, a named pipe, closed standard streams,
+  UTF-16, wide characters in names, a 10 MB name and a 300 MB comment.
+- Crashes by chance under delays of up to a million ticks, 200,000 restarts over a backlog, 200,000
+  cuts and mends, 200,000 tanks, and 200,000 snapshots among entries. The slowest run, a million
+  ticks of `crashes 100% for 1`, took 7 s.
+
+### Bugs
+None found. What README.md calls proved wasn't checked again, as the issue asked.
+
+### For the owner to decide
+The second review's three questions are still open. These are new, and none makes a figure wrong.
+- **Should a run say that a planned fault never happened?** `lose part farm mill`, `snapshot farm`
+  and `wait 5` lose nothing, since parts go to the starter, and the run prints a complete snapshot
+  with no warning. A `crash mill before saving` that never comes also turns off the mill's crashes
+  by chance for the rest of the run, as NOTES.md says. So a script can seem to survive faults that
+  it never had. The end of the run could list the plans that are still waiting.
+- **Should README.md say how planned faults combine?** It says that each befalls the next such
+  packet. But after `delay transfer mill farm 6` and `repeat transfer mill farm`, the next transfer
+  is only delayed, and the one after it is repeated. And a planned `delay` gets its packet through
+  `loss 100%`. The tests show that both are meant, but neither README.md nor NOTES.md says so.
+- **Should the time between resends vary?** It's fixed, so a link that fails at the same interval
+  can starve. Send a transfer from the mill to the farm, and then give 1,000 rounds of
+  `cut mill farm`, `wait 1`, `mend mill farm` and `wait 9`. The link is up for 9 ticks in 10, but
+  all 1,000 tries are lost, and the oil arrives only once the cuts stop. With `wait 8` or `wait 10`,
+  it arrives at tick 11.
