@@ -1114,3 +1114,87 @@ test "the largest season is undone exactly" with scenarios {
     expect run_command("", input: input).stdout.starts_with(expected)
   })
 }
+
+test "a row for oil that was regained says so" with scenarios {
+  input = """
+    tank farm.north 5000
+    waste farm.north 1500
+    snapshot farm
+    wait 5
+    undo farm.north
+    waste farm.north 15
+    snapshot farm
+    wait 5
+    reconcile farm-1 farm-2
+    """
+  with_tool(() => expect_output(input, """
+    == From farm-1 to farm-2
+      total of farm-1                 3,500 L
+      wasted farm.north (net undone)  1,485 L
+      total of farm-2                 4,985 L
+    == At the end, tick 10: 2 of 2 snapshots complete
+    snapshot farm-1: complete
+      farm.north  3,500 L
+      total       3,500 L
+      books: 5,000 L opening + 0 L pressed - 0 L bottled - 1,500 L wasted
+    snapshot farm-2: complete
+      farm.north  4,985 L
+      total       4,985 L
+      books: 5,000 L opening + 0 L pressed - 0 L bottled - 15 L wasted
+    """))
+}
+
+test "a row of any kind is marked just if more was undone than entered" with scenarios {
+  input = """
+    tank mill.vat 900
+    tank farm.north 5000
+    tank farm.south 700
+    tank bottler.line 400
+    press mill.vat 2000
+    bottle bottler.line 300
+    waste farm.north 10
+    waste farm.south 25
+    snapshot mill
+    wait 5
+    undo mill.vat
+    press mill.vat 200
+    undo bottler.line
+    undo farm.north
+    waste farm.north 100
+    undo farm.south
+    waste farm.south 25
+    snapshot bottler
+    wait 5
+    reconcile mill-1 bottler-1
+    reconcile opening bottler-1
+    """
+  with_tool(() => expect_output(input, """
+    == From mill-1 to bottler-1
+      total of mill-1                     8,665 L
+      pressed mill.vat (net undone)      -1,800 L
+      bottled bottler.line (net undone)     300 L
+      wasted farm.north                     -90 L
+      total of bottler-1                  7,075 L
+    == From opening to bottler-1
+      opening stock       7,000 L
+      pressed mill.vat      200 L
+      wasted farm.north    -100 L
+      wasted farm.south     -25 L
+      total of bottler-1  7,075 L
+    == At the end, tick 10: 2 of 2 snapshots complete
+    snapshot mill-1: complete
+      mill.vat      2,900 L
+      farm.north    4,990 L
+      farm.south      675 L
+      bottler.line    100 L
+      total         8,665 L
+      books: 7,000 L opening + 2,000 L pressed - 300 L bottled - 35 L wasted
+    snapshot bottler-1: complete
+      mill.vat      1,100 L
+      farm.north    4,900 L
+      farm.south      675 L
+      bottler.line    400 L
+      total         7,075 L
+      books: 7,000 L opening + 200 L pressed - 0 L bottled - 125 L wasted
+    """))
+}
