@@ -115,6 +115,12 @@ fn Books.counted_only_by(self, name: Str, other: Str) -> List<Booking> {
   @bookings.filter(booking => @is_counted(booking, name) and not @is_counted(booking, other))
 }
 
+fn Books.liters_counted(self, name: Str, kind: Str, tank: Str) -> Int {
+  @bookings
+    .filter(booking => booking.kind == kind and booking.tank == tank and @is_counted(booking, name))
+    .sum(booking => booking.change.abs())
+}
+
 fn Books.total(self, name: Str) -> Int {
   opening_stock
     + @bookings.filter(booking => @is_counted(booking, name)).sum(booking => booking.change)
@@ -147,7 +153,9 @@ fn Books.statement(self, line_number: Int) -> List<Text> {
       change = new
         .filter(booking => booking.kind == kind and booking.tank == tank)
         .sum(booking => booking.change)
-      if change != 0 { rows.push(("{kind} {tank}", change)) }
+      has_fallen = @liters_counted(second, kind, tank) < @liters_counted(first, kind, tank)
+      mark = if has_fallen { " (net undone)" } else { "" }
+      if change != 0 { rows.push(("{kind} {tank}{mark}", change)) }
     }
   }
 

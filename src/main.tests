@@ -307,6 +307,9 @@ test "they also have every kind of row in a statement, and of refusal" with scen
     // These are rows for entries that were counted and then undone.
     expect printed.lines().any(line => line.starts_with("  pressed ") and line.contains("-"))
     expect printed.lines().any(line => line.starts_with("  wasted ") and not line.contains("-"))
+    for kind in ["pressed", "bottled", "wasted"] {
+      expect printed.lines().any(line => line.starts_with("  {kind} ") and line.contains("undone"))
+    }
   })
 }
 
