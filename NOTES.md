@@ -1,12 +1,7 @@
 # Notes
 
 ## Open questions
-- **What should a statement show when an entry that its first snapshot counts has since been
-  undone?** The ticket for `undo` doesn't say. The first snapshot keeps its figures, so the rows
-  can't leave the entry out and still lead to the second total (rule 12). For now, the undo is
-  netted into the row of the entry's own kind and tank, which may then have the opposite sign. If
-  farm-1 counts a waste of 1,500 L that's then put right to 15 L, the statement from farm-1 to
-  farm-2 has `wasted farm.north  1,485 L`. Would the bookkeeper rather it had its own row?
+None.
 
 ## The owner's decisions
 - There are exactly three sites, and each is a neighbor of the other two.
@@ -14,6 +9,7 @@
   over the same unreliable network, and a part that's still on its way is missing.
 - Oil enters by `press`, and leaves by `bottle` and `waste`. Each of those lines is an entry.
 - `undo` takes back a tank's latest entry that hasn't been undone, and never a transfer.
+- A statement nets an undo into its entry's row, and gives it no row of its own.
 - `delay` holds back one packet, and not its resent copies.
 - A transfer may queue behind markers.
 - Tank names are compared exactly, even if they look alike.
@@ -43,6 +39,7 @@
 14. An `undo` takes back exactly one entry, to the liter, and no entry is taken back twice, whatever
     crashes.
 15. No tank ever holds less than 0 liters.
+16. A statement marks as ` (net undone)` just the rows where more oil was undone than entered.
 
 ## Other rules that a user would notice
 - A command that can't be carried out prints a line saying that it's refused, and the run goes on:
@@ -61,8 +58,8 @@
   0 liters, but not those that a snapshot has counted. It's refused if its site is down, or else if
   the tank has no entry to undo, or else if it would take more pressed oil than the tank holds. The
   same entry is then still next.
-- The `books:` line doesn't affect the width of the rows. A statement's rows are those pressed, then
-  bottled, then wasted, with tanks in a snapshot's order.
+- The `books:` line doesn't affect the width of the rows, but ` (net undone)` does. A statement's
+  rows are those pressed, then bottled, then wasted, with tanks in a snapshot's order.
 - `reconcile` checks that the first snapshot has been started and is complete, then the second, and
   then that they're in order. They aren't if a site recorded the first after the second, and the two
   count different entries of that site's, even ones that cancel out. It names the first such site of

@@ -73,10 +73,11 @@ and transfers are never undone. It's refused if the site is down, the tank has n
 it would take more pressed oil than the tank now holds.
 
 A site that recorded before the `undo` keeps the entry in that snapshot. A statement from there nets
-the undo into the entry's own row, which may then have the opposite sign. If farm-1 had counted the
-1,500 L above, the next statement would give the difference back:
+the undo into the entry's own row. If the second snapshot then counts fewer liters of that kind and
+tank than the first, the row has the opposite sign, and is marked. If farm-1 had counted the 1,500 L
+above, the next statement would give the difference back:
 
-      wasted farm.north  1,485 L
+      wasted farm.north (net undone)  1,485 L
 
 ## Scripts
 A script has a command on each line, and `#` starts a comment. A line ends at LF, CR LF or a lone

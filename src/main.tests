@@ -1073,10 +1073,10 @@ test "an undo leaves an earlier count alone, and the next statement nets it" wit
     """
   with_tool(() => expect_output(input, """
     == From farm-1 to farm-2
-      total of farm-1     5,640 L
-      pressed mill.vat   -1,200 L
-      wasted farm.north   1,485 L
-      total of farm-2     5,925 L
+      total of farm-1                  5,640 L
+      pressed mill.vat (net undone)   -1,200 L
+      wasted farm.north (net undone)   1,485 L
+      total of farm-2                  5,925 L
     line 14 is refused: the mill recorded farm-2 after farm-1
     == At the end, tick 10: 2 of 2 snapshots complete
     snapshot farm-1: complete
@@ -1108,10 +1108,10 @@ test "the largest season is undone exactly" with scenarios {
     """
   expected = """
     == From mill-1 to mill-2
-      total of mill-1                           0 L
-      pressed mill.a   -9,223,372,036,854,775,800 L
-      wasted mill.a     9,223,372,036,854,775,807 L
-      total of mill-2                           7 L
+      total of mill-1                                       0 L
+      pressed mill.a (net undone)  -9,223,372,036,854,775,800 L
+      wasted mill.a (net undone)    9,223,372,036,854,775,807 L
+      total of mill-2                                       7 L
     """
   with_tool(() => {
     expect run_command("", input: input).stdout.starts_with(expected)

@@ -79,7 +79,8 @@ pub fn statement_text(script: Script, period: Period, statement: Statement) -> T
 
   var rows: List<List<Text>> = [["  {first_label}", liters_text(statement.first_total)]]
   for row in statement.rows {
-    rows.push(["  {row.kind.past} {script.name_of(row.tank)}", liters_text(row.change())])
+    mark = if row.is_net_undone() { " (net undone)" } else { "" }
+    rows.push(["  {row.kind.past} {script.name_of(row.tank)}{mark}", liters_text(row.change())])
   }
 
   rows.push(["  total of {period.second.text}", liters_text(statement.second_total)])

@@ -33,6 +33,9 @@ pub fn Row.change(self) -> Int {
   @kind.sign * @liters
 }
 
+// Whether more of its oil was undone than entered, so that it moves the stock the other way.
+pub fn Row.is_net_undone(self) -> Bool { @liters < 0 }
+
 pub spec fn oil_listed(kind: EntryKind, tank: Tank, rows: [Row]) -> Int {
   rows.sum(row => if row.kind == kind and row.tank == tank { row.liters } else { 0 })
 }

@@ -118,6 +118,6 @@ awk 'BEGIN {
   }
   print "undo farm.deep"
 }' | timeout 60 "$PROGRAM" > out || { echo "it exited with $?, where 124 means too slow"; exit 1; }
-[ "$(grep -c '^  wasted farm.deep  *2,550 L$' out)" = 10000 ]
+[ "$(grep -c '^  wasted farm.deep (net undone)  *2,550 L$' out)" = 10000 ]
 [ "$(grep refused out)" = "line 2070004 is refused: farm.deep has no entry to undo" ]
 tail -n 1 out | grep -q '^  total  *100,000,001 L$'
