@@ -172,6 +172,8 @@ part of a snapshot. Its sender queues it, and it has arrived only once its recei
 - For each kind and tank, a statement's rows come to just the entries that the site made between its
   two recordings, less any that it undid in that time, even ones made earlier. So statements that
   follow on from each other count no entry or undo twice, and skip none.
+- A row counts as net undone just if the second snapshot counts fewer liters of its kind and tank
+  than the first. Putting that in its label is only tested.
 - A statement between complete snapshots is refused just if a site recorded the first after the
   second, and they count different entries of that site's.
 

@@ -62,6 +62,12 @@ pub spec fn postings_before(cluster: Cluster, site: Site, name: SnapshotName?) -
   }
 }
 
+// The oil of a row's kind and tank that its site had entered, and not undone, by then.
+pub spec fn oil_counted(cluster: Cluster, name: SnapshotName?, row: Row) -> Int {
+  count = postings_before(cluster, row.tank.site, name)
+  oil_booked(row.kind, row.tank, cluster.journal(row.tank.site).first_items(count))
+}
+
 // Whether a statement may run from one place in a journal to another: forward, or else back to
 // where just the same entries stood.
 pub spec fn is_in_order(journal: [Posting], start: Int, end: Int) -> Bool {
@@ -101,6 +107,14 @@ pub fn reconcile(cluster: Cluster, period: Period) -> Statement {
         oil_listed(kind, tank, result.rows)
           == if start <= end { oil_booked(kind, tank, journal[start..end]) } else { 0 }
       }
+    }
+  }
+
+  // A row is marked just if the second counts fewer liters of its kind and tank than the first.
+  claim if succeeds {
+    every row in result.rows {
+      row.is_net_undone()
+        == (oil_counted(cluster, period.second, row) < oil_counted(cluster, period.first, row))
     }
   }
 
@@ -157,6 +171,14 @@ pub fn reconcile(cluster: Cluster, period: Period) -> Statement {
     growth_is_the_entries_between(cluster, first, second, kind, tank)
   }
 
+  prove every row in rows {
+    first.sum_for(row.kind, row.tank) == oil_counted(cluster, period.first, row)
+      and second.sum_for(row.kind, row.tank) == oil_counted(cluster, period.second, row)
+  } by {
+    a_sum_is_the_oil_counted(cluster, first, period.first, row)
+    a_sum_is_the_oil_counted(cluster, second, period.second, row)
+  }
+
   Statement { first_total: first.total, rows, second_total: second.total }
 }
 
@@ -211,6 +233,10 @@ fn rows_of_kind(kind: EntryKind, first: Balance, second: Balance) -> List<Row> {
       oil_listed(other, tank, result)
         == if other == kind { second.sum_for(kind, tank) - first.sum_for(kind, tank) } else { 0 }
     }
+  }
+
+  claim every row in result {
+    row.liters == second.sum_for(row.kind, row.tank) - first.sum_for(row.kind, row.tank)
   }
 
   rows_at(kind, :mill, first.sums(kind, :mill), second.sums(kind, :mill))

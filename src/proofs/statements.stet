@@ -26,6 +26,12 @@ spec fn are_rows_for(
   rows: [Row],
 ) -> Bool {
   rows.sum(row => change_by(row)) == signed(kind, after.sum() - before.sum())
+    and rows.all(
+      row => row.kind == kind
+        and row.tank.site == site
+        and row.tank.index < min(before.size, after.size)
+        and row.liters == after[row.tank.index] - before[row.tank.index]
+    )
     and every other: EntryKind {
       every tank: Tank {
         growth = (after.get(tank.index) else 0) - (before.get(tank.index) else 0)
@@ -57,6 +63,13 @@ proof fn growth_is_the_entries_between(
   if start > end {
     the_same_entries_have_the_same_sums(kind, tank, journal, start, end)
   }
+}
+
+proof fn a_sum_is_the_oil_counted(cluster: Cluster, end: Balance, name: SnapshotName?, row: Row) {
+  require end.is_true_of(cluster)
+  require end.books[Int(row.tank.site)].posting_count
+    == postings_before(cluster, row.tank.site, name)
+  claim end.sum_for(row.kind, row.tank) == oil_counted(cluster, name, row)
 }
 
 proof fn the_same_entries_have_the_same_sums(
