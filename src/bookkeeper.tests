@@ -1,6 +1,7 @@
 // A bookkeeper who works out what the report should say, from the script and from the order in
 // which the trace says that things happened. It knows tanks only by their names.
 import ./helpers { tanks }
+import ./planner
 
 const sites: List<Text> = ["mill", "farm", "bottler"]
 const kinds: List<Text> = ["pressed", "bottled", "wasted"]
@@ -40,7 +41,13 @@ pub fn expected_lines(script: Str, trace: Str) -> List<Text> {
     }
 
     if line.starts_with("[") { books.enter(time, line.words().list()[1..]) }
-    if line.starts_with("line ") { lines.push(line) }
+    if line.contains(" is refused: ") { lines.push(line) }
+    if line.starts_with("== At the end") {
+      for number in planner.unmet_lines(script, trace) {
+        lines.push("line {number} planned a fault that never happened")
+      }
+    }
+
     if line.starts_with("== ") { lines += books.report(line.cut(':').0) }
   }
 

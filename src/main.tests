@@ -3,6 +3,7 @@ import random
 import server/scenarios { CommandResult, run_command }
 import ./bookkeeper
 import ./helpers { LineEnd, add_line, random_script }
+import ./planner
 
 const late_marker: [u8] = embed "../examples/late-marker.oil"
 const crash: [u8] = embed "../examples/crash.oil"
@@ -247,13 +248,40 @@ test "a site that crashed by chance is marked as down until it restarts" with sc
     """))
 }
 
+fn expect_bookkeepers_report(input: Str) {
+  expected = bookkeeper.expected_lines(input, run_command("--trace", input: input).stdout)
+  printed = run_command("", input: input)
+  expect printed.exit_code == 0
+  expect printed.stdout.lines().map(line => line.words().list().join(" ")) == expected
+}
+
 test "every report of a random script is what a bookkeeper works out" (seed: Int) with scenarios {
-  input = random_script(seed)
+  with_tool(() => expect_bookkeepers_report(random_script(seed)))
+}
+
+// A whole script ends with time for its faults to happen, which leaves few of them waiting.
+fn script_cut_short(seed: Int) -> Text {
+  lines = random_script(seed).lines().map(line => "{line}")
+  var rng = random.new(seed ^ 2)
+  lines[..rng.between(1, lines.size)].join("\n")
+}
+
+test "so is that of a script that stops with faults still planned" (seed: Int) with scenarios {
+  with_tool(() => expect_bookkeepers_report(script_cut_short(seed)))
+}
+
+test "those scripts leave every kind of fault waiting" with scenarios {
   with_tool(() => {
-    expected = bookkeeper.expected_lines(input, run_command("--trace", input: input).stdout)
-    printed = run_command("", input: input)
-    expect printed.exit_code == 0
-    expect printed.stdout.lines().map(line => line.words().list().join(" ")) == expected
+    var kinds = Set<Text>()
+    for seed in 0..20 {
+      input = script_cut_short(seed)
+      for number in planner.unmet_lines(input, run_command("--trace", input: input).stdout) {
+        words = input.lines()[number - 1].words().list()
+        kinds.add(if words[0] == "crash" { words[3] } else { words[0] })
+      }
+    }
+
+    expect kinds.keys().sorted() == ["delay", "lose", "repeat", "saving", "sending"]
   })
 }
 
