@@ -40,6 +40,8 @@ None.
     crashes.
 15. No tank ever holds less than 0 liters.
 16. A statement marks as ` (net undone)` just the rows where more oil was undone than entered.
+17. Every planned fault that's accepted, other than a crash that's already awaited, either happens
+    once or is listed once at the end, and never both.
 
 ## Other rules that a user would notice
 - A command that can't be carried out prints a line saying that it's refused, and the run goes on:

@@ -111,6 +111,15 @@ script says otherwise.
 `delay` holds back one packet, and not its resent copies. `cut` makes a marker as late as you like:
 cut its link before it's sent, and `mend` the link when it should get through.
 
+Directly before `== At the end`, each `lose`, `repeat`, `delay` or `crash … before` that's still
+waiting is listed, in the script's order:
+
+    line 2 planned a fault that never happened
+
+A packet's fault has happened once it befalls a packet, even one that's still on its way. A refused
+line isn't listed, nor is a `crash … before` that its site already awaited. `show` lists none of
+these, and the exit status is still 0.
+
 ## How it works
 - **Snapshots** (src/ledger.stet) follow Chandy and Lamport. A site records its tanks when it starts
   a snapshot or first gets its marker, and sends each neighbor a marker. Oil that comes from a

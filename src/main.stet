@@ -45,6 +45,10 @@ fn play(plan: Script, seed: Int, is_tracing: Bool) uses Console {
     }
   }
 
+  for line_number in firm.waiting_lines() {
+    Console.print("line {line_number} planned a fault that never happened")
+  }
+
   print_snapshots(plan, firm, "At the end, tick {firm.now}")
 }
 

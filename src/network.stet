@@ -24,14 +24,16 @@ pub type Change =
   | delay(Span)
   | cut(Site, Site)  // loses all that either sends the other
   | mend(Site, Site)
-  | plan(Traffic, Mishap)  // befalls the next such packet, in place of its luck
+  | plan(Traffic, Mishap, line_number: Size)  // befalls the next such packet, in place of its luck
+
+data Plan { mishap: Mishap, line_number: Size }
 
 pub type Network {
   loss: Percent = 0,
   repeats: Percent = 0,
   delay: Span = Span { shortest: 1, longest: 1 },
   cut: Set<(Site, Site)> = Set(),
-  planned: Map<Traffic, Deque<Mishap>> = Map(),
+  planned: Map<Traffic, Deque<Plan>> = Map(),  // each stays until it befalls a packet
 }
 
 // Starts as a perfect network, on which every packet takes one tick.
@@ -44,8 +46,14 @@ pub fn Network.apply(edit self, change: Change) {
     :delay(span) => @delay = span
     :cut(a, b) => @cut.extend([(a, b), (b, a)])
     :mend(a, b) => @cut.retain(ends => ends != (a, b) and ends != (b, a))
-    :plan(traffic, mishap) => @planned.get_or_insert(traffic, Deque()).push_back(mishap)
+    :plan(traffic, mishap, line_number) =>
+      @planned.get_or_insert(traffic, Deque()).push_back(Plan { mishap, line_number })
   }
+}
+
+// The lines whose plans haven't befallen a packet.
+pub fn Network.waiting_lines(self) -> List<Size> {
+  @planned.values().flat_map(plans => plans.map(plan => plan.line_number))
 }
 
 // How long a node should wait for an acknowledgment: the slowest round trip, and a margin.
@@ -66,8 +74,8 @@ pub fn Network.fate(edit self, packet: Packet, edit rng: random.Rng) -> Fate {
 
 fn Network.next_planned(edit self, packet: Packet) -> Mishap? {
   traffic = Traffic { kind: kind_of(packet.payload), from: packet.from, to: packet.to }
-  edit mishaps = @planned.get(traffic) else return none
-  mishaps.pop_front()
+  edit plans = @planned.get(traffic) else return none
+  plans.pop_front()?.mishap
 }
 
 fn Network.draw_mishap(self, edit rng: random.Rng) -> Mishap? {

@@ -32,7 +32,7 @@ test "a cut loses packets both ways on one link, until it's mended" {
 test "planned mishaps befall the packets that they name, one each and in order" {
   var network = Network.new(), rng = random.new(1)
   transfers = Traffic { kind: :transfer, from: :mill, to: :farm }
-  for mishap in [Mishap.delay(7), :lose, :repeat] { network.apply(:plan(transfers, mishap)) }
+  for mishap in [Mishap.delay(7), :lose, :repeat] { network.apply(:plan(transfers, mishap, 1)) }
   expect network.fate(ack(:mill, :farm), edit rng) == :once(1)
 
   packet = Packet { from: :mill, to: :farm, payload: :message(0, :transfer(oil(:mill, :farm, 1))) }
@@ -61,7 +61,7 @@ test "a plan picks out just its kind of packet, going just its way" {
   planned = each(Kind.all)
   (kind, payload) = payloads[each(0..4)]
   var network = Network.new(), rng = random.new(1)
-  network.apply(:plan(Traffic { kind: planned, from: :mill, to: :farm }, :lose))
+  network.apply(:plan(Traffic { kind: planned, from: :mill, to: :farm }, :lose, 1))
   for (from, to) in [(Site.farm, Site.mill), (:mill, :bottler), (:bottler, :farm)] {
     expect network.fate(Packet { from, to, payload }, edit rng) == :once(1)
   }
@@ -75,7 +75,7 @@ test "a plan waits out a cut, and then takes the place of luck" {
   network.apply(:loss(100))
   network.apply(:delay(Span { shortest: 20, longest: 30 }))
   network.apply(:cut(:mill, :farm))
-  network.apply(:plan(Traffic { kind: :ack, from: :mill, to: :farm }, :delay(7)))
+  network.apply(:plan(Traffic { kind: :ack, from: :mill, to: :farm }, :delay(7), 1))
   expect network.fate(ack(:mill, :farm), edit rng) == :lost
 
   network.apply(:mend(:mill, :farm))

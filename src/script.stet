@@ -57,7 +57,7 @@ fn Script.read_line(edit self, line_number: Size, words: [Str]) {
     ["reconcile", first, second] =>
       @steps.push(Step { line_number, action: :reconcile(Box.of(parse_period(first, second))) })
     else => {
-      command = @parse_command(words)
+      command = @parse_command(line_number, words)
       if command is :book(entry) and entry.kind is :press { @add_pressing(entry.liters) }
       @steps.push(Step { line_number, action: :command(command) })
     }
@@ -95,7 +95,7 @@ fn Script.add_tank(edit self, name: Str, liters: Liters) {
   @openings[Int(site)].push(liters)
 }
 
-fn Script.parse_command(self, words: [Str]) -> Command {
+fn Script.parse_command(self, line_number: Size, words: [Str]) -> Command {
   match words {
     ["send", source, target, liters] => :send(@parse_transfer(source, target, liters))
     ["press", tank, liters] => :book(@parse_entry(:press, tank, liters, only_at: :mill))
@@ -110,22 +110,24 @@ fn Script.parse_command(self, words: [Str]) -> Command {
     ["crash", site, "before", point] => :crash_before(
       parse_site(site),
       CrashPoint.from_name(point) else expected("saving or sending", point),
+      line_number,
     )
     ["restart", site] => :restart(parse_site(site))
-    else => :network(parse_change(words))
+    else => :network(parse_change(line_number, words))
   }
 }
 
-fn parse_change(words: [Str]) -> Change {
+fn parse_change(line_number: Size, words: [Str]) -> Change {
   match words {
     ["loss", chance] => :loss(parse_percent(chance))
     ["repeats", chance] => :repeats(parse_percent(chance))
     ["delays", span] => :delay(parse_span(span))
     ["cut", a, b] => :cut(parse_site(a), parse_other_site(b, than: a))
     ["mend", a, b] => :mend(parse_site(a), parse_other_site(b, than: a))
-    ["lose", kind, from, to] => parse_plan(kind, from, to, :lose)
-    ["repeat", kind, from, to] => parse_plan(kind, from, to, :repeat)
-    ["delay", kind, from, to, ticks] => parse_plan(kind, from, to, :delay(parse_ticks(ticks)))
+    ["lose", kind, from, to] => parse_plan(line_number, kind, from, to, :lose)
+    ["repeat", kind, from, to] => parse_plan(line_number, kind, from, to, :repeat)
+    ["delay", kind, from, to, ticks] =>
+      parse_plan(line_number, kind, from, to, :delay(parse_ticks(ticks)))
     else => {
       form = form_of(words[0]) else expected("a command such as send, snapshot or wait", words[0])
       fail Mistake { reason: "expected {form}" }
@@ -176,14 +178,14 @@ fn Script.find_tank(self, name: Str) -> Tank {
   @tanks.get(name) else fail Mistake { reason: "there's no tank called {name}" }
 }
 
-fn parse_plan(kind: Str, from: Str, to: Str, mishap: Mishap) -> Change {
+fn parse_plan(line_number: Size, kind: Str, from: Str, to: Str, mishap: Mishap) -> Change {
   traffic = Traffic {
     kind: Kind.from_name(kind) else expected("transfer, marker, part or ack", kind),
     from: parse_site(from),
     to: parse_other_site(to, than: from),
   }
 
-  :plan(traffic, mishap)
+  :plan(traffic, mishap, line_number)
 }
 
 fn parse_period(first: Str, second: Str) -> Period {

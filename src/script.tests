@@ -68,13 +68,13 @@ test "each command" {
   expect command("delays 3") == :network(:delay(Span { shortest: 3, longest: 3 }))
   expect command("cut mill farm") == :network(:cut(:mill, :farm))
   expect command("mend mill farm") == :network(:mend(:mill, :farm))
-  expect command("lose marker farm mill") == :network(:plan(markers, :lose))
-  expect command("repeat marker farm mill") == :network(:plan(markers, :repeat))
-  expect command("delay marker farm mill 6") == :network(:plan(markers, :delay(6)))
+  expect command("lose marker farm mill") == :network(:plan(markers, :lose, 4))
+  expect command("repeat marker farm mill") == :network(:plan(markers, :repeat, 4))
+  expect command("delay marker farm mill 6") == :network(:plan(markers, :delay(6), 4))
   expect command("crashes 5% for 2..9") == :crashes(Crashes { chance: 5, downtime: span })
   expect command("crash mill") == :crash(:mill)
-  expect command("crash mill before saving") == :crash_before(:mill, :saving)
-  expect command("crash farm before sending") == :crash_before(:farm, :sending)
+  expect command("crash mill before saving") == :crash_before(:mill, :saving, 4)
+  expect command("crash farm before sending") == :crash_before(:farm, :sending, 4)
   expect command("restart mill") == :restart(:mill)
 }
 

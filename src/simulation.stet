@@ -26,7 +26,7 @@ pub type Command =
   | network(Change)
   | crashes(Crashes)
   | crash(Site)  // now, and until it's restarted
-  | crash_before(Site, CrashPoint)
+  | crash_before(Site, CrashPoint, line_number: Size)
   | restart(Site)
 
 // Why a command did nothing.
@@ -57,7 +57,7 @@ pub type Simulation {
   statuses: [Status; 3] = [:running; 3],
   network: Network,
   crashes: Crashes? = none,
-  planned_crashes: Set<(Site, CrashPoint)> = Set(),  // each stays until it happens
+  planned_crashes: Map<(Site, CrashPoint), Size> = Map(),  // with its line, each until it happens
   rng: random.Rng,
   arrivals: Map<Int, List<PacketId>> = Map(),  // by tick
   events: List<(Int, Event)> = [],  // those that the caller hasn't been told of, with their ticks
@@ -79,6 +79,11 @@ pub fn Simulation.new(take cluster: Cluster, seed: Int) -> Simulation {
 
 // Every snapshot so far, in the order in which they were started.
 pub fn Simulation.snapshots(self) -> List<Snapshot> { @started.map(id => @cluster.snapshot(id)) }
+
+// The lines whose planned faults haven't happened, in order.
+pub fn Simulation.waiting_lines(self) -> List<Size> {
+  (@network.waiting_lines() + @planned_crashes.values()).sorted()
+}
 
 // Carries out a command, and passes `observe` each event with its tick. Fails with a Refusal.
 pub fn Simulation.run(edit self, command: Command, observe: fn(Int, Event)) {
@@ -146,9 +151,9 @@ pub fn Simulation.run(edit self, command: Command, observe: fn(Int, Event)) {
       prove @cluster.node(site).remembers_nothing()  // This spares the prover a long search.
       @statuses[Int(site)] = :down(none)
     }
-    :crash_before(site, point) => {
+    :crash_before(site, point, line_number) => {
       @refuse_if_down(site)
-      @planned_crashes.add((site, point))
+      if not @planned_crashes.has((site, point)) { @planned_crashes[(site, point)] = line_number }
     }
     :restart(site) => {
       if @is_up(site) { fail Refusal.running(site) }
@@ -280,7 +285,7 @@ fn Simulation.save_arrivals(edit self, site: Site, slot: Slot) {
 fn Simulation.maybe_crash(edit self, site: Site, point: CrashPoint) -> Bool {
   claim if result { @statuses[Int(site)] is :down(_) } else { @statuses == old @statuses }
 
-  until: Int? = if @planned_crashes.swap_remove((site, point)) {
+  until: Int? = if @planned_crashes.swap_remove((site, point)) is not none {
     none
   } else if @awaits_planned_crash(site) {
     return false
@@ -296,7 +301,7 @@ fn Simulation.maybe_crash(edit self, site: Site, point: CrashPoint) -> Bool {
 }
 
 fn Simulation.awaits_planned_crash(self, site: Site) -> Bool {
-  @planned_crashes.any(((planned, _)) => planned == site)
+  @planned_crashes.any(((planned, _), _) => planned == site)
 }
 
 fn Simulation.crash(edit self, site: Site, point: CrashPoint?) {

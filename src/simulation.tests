@@ -28,7 +28,7 @@ test "a crash at either point, at any site, holds a snapshot up only until the r
   point = each(CrashPoint.all)
   var firm = small_firm()
   events = firm.play([
-    :crash_before(site, point),
+    :crash_before(site, point, 1),
     :send(oil(:mill, :farm, 120)),
     :send(oil(:farm, :bottler, 40)),
     :snapshot(:farm),
@@ -43,7 +43,7 @@ test "a crash at either point, at any site, holds a snapshot up only until the r
 test "an entry is saved at once, sends no packet and sets off no crash" {
   var firm = small_firm()
   pressing = entry(:press, :mill, 1200)
-  _ = firm.play([:crash_before(:mill, :saving), :crash_before(:mill, :sending)])
+  _ = firm.play([:crash_before(:mill, :saving, 1), :crash_before(:mill, :sending, 1)])
   expect firm.play([:book(pressing), :wait(100)]) == [:booked(pressing)]
 
   _ = firm.play([:crash(:mill), :restart(:mill)])
@@ -58,7 +58,11 @@ test "so is an undo, which no crash loses or repeats" {
   _ = firm.play([:book(pressing), :book(spill), :crash(:mill)])
   expect firm.play([undo]) fails Refusal.down(:mill)
 
-  _ = firm.play([:restart(:mill), :crash_before(:mill, :saving), :crash_before(:mill, :sending)])
+  _ = firm.play([
+    :restart(:mill),
+    :crash_before(:mill, :saving, 1),
+    :crash_before(:mill, :sending, 1),
+  ])
   expect firm.play([undo, :wait(100)]) == [:undone(spill)]
 
   _ = firm.play([:crash(:mill), :restart(:mill)])
@@ -130,7 +134,7 @@ test "sites crash about as often, and for as long, as they're set to" {
 
 test "a site that awaits a planned crash doesn't crash by chance, or come back by itself" {
   var firm = small_firm()
-  _ = firm.play([:crash_before(:mill, :saving), :send(oil(:mill, :farm, 1))])
+  _ = firm.play([:crash_before(:mill, :saving, 1), :send(oil(:mill, :farm, 1))])
   certain = Crashes { chance: 100, downtime: Span { shortest: 1, longest: 1 } }
   expect not firm.play([:crashes(certain), :wait(50)]).any(event => event is :crashed(:mill, _))
 
@@ -142,7 +146,7 @@ test "a site that awaits a planned crash doesn't crash by chance, or come back b
 test "a site that awaits both planned crashes has each in its turn" {
   points: List<CrashPoint> = each([:saving, :sending], [:sending, :saving])
   var firm = small_firm()
-  _ = firm.play(points.map(point => :crash_before(:farm, point)))
+  _ = firm.play(points.map(point => :crash_before(:farm, point, 1)))
   _ = firm.play([:send(oil(:farm, :mill, 4)), :send(oil(:mill, :farm, 1))])
   expect firm.play([:wait(50)]).has(:crashed(:farm, :sending))
   expect firm.play([:restart(:farm), :wait(50)]).has(:crashed(:farm, :saving))
@@ -152,7 +156,7 @@ test "a site that awaits both planned crashes has each in its turn" {
 
 test "a planned crash outlasts another crash and its restart" {
   var firm = small_firm()
-  _ = firm.play([:crash_before(:farm, :sending), :crash(:farm), :restart(:farm)])
+  _ = firm.play([:crash_before(:farm, :sending, 1), :crash(:farm), :restart(:farm)])
   expect firm.play([:send(oil(:farm, :mill, 4)), :wait(3)]).has(:crashed(:farm, :sending))
 }
 
@@ -168,8 +172,8 @@ test "a lost message is resent after twice the longest delay and 8 ticks more" {
   var firm = small_firm(), ticks = List<Int>()
   _ = firm.play([
     :network(:delay(Span { shortest: 2, longest: 5 })),
-    :network(:plan(mill_to_farm, :lose)),
-    :network(:plan(mill_to_farm, :lose)),
+    :network(:plan(mill_to_farm, :lose, 1)),
+    :network(:plan(mill_to_farm, :lose, 1)),
     :wait(7),
     :send(oil(:mill, :farm, 1)),
   ])
@@ -186,7 +190,7 @@ test "that time starts again when an earlier message is acknowledged" {
     :network(:delay(Span { shortest: 5, longest: 5 })),
     :send(oil(:mill, :farm, 1)),
     :wait(1),
-    :network(:plan(mill_to_farm, :lose)),
+    :network(:plan(mill_to_farm, :lose, 1)),
     :send(oil(:mill, :farm, 2)),
   ])
   firm.run(:wait(100), (tick, event) => if event is :sent(packet, _) and packet.from == :mill {
@@ -199,7 +203,11 @@ test "that time starts again when an earlier message is acknowledged" {
 
 test "a message that's held back for longer is overtaken by its resent copy" {
   var firm = small_firm()
-  _ = firm.play([:network(:plan(mill_to_farm, :delay(30))), :send(oil(:mill, :farm, 1)), :wait(11)])
+  _ = firm.play([
+    :network(:plan(mill_to_farm, :delay(30), 1)),
+    :send(oil(:mill, :farm, 1)),
+    :wait(11),
+  ])
   expect firm.levels() == [899, 501, 0]
   expect firm.play([:wait(19)]).last() is some(:arrived(_, :repeated))
   expect firm.levels() == [899, 501, 0]
@@ -220,7 +228,7 @@ test "a cut makes a marker as late as you like, and the oil behind it isn't in t
 test "a cut spares a packet that has left, but not one that's waiting for the next tick" {
   var firm = small_firm()
   _ = firm.play([
-    :network(:plan(mill_to_farm, :delay(5))),
+    :network(:plan(mill_to_farm, :delay(5), 1)),
     :send(oil(:mill, :farm, 1)),
     :wait(1),
     :send(oil(:mill, :farm, 20)),
@@ -280,4 +288,23 @@ test "a seed replays its run, and another seed gives another" {
   var first = small_firm(1), again = small_firm(1), other = small_firm(2)
   events = stormy_run(edit first)
   expect stormy_run(edit again) == events and stormy_run(edit other) != events
+}
+
+test "a plan waits until it befalls a packet, though that may still be on its way" {
+  var firm = small_firm()
+  _ = firm.play([
+    :network(:plan(mill_to_farm, :delay(50), 1)),
+    :crash_before(:mill, :sending, 2),
+    :network(:plan(mill_to_farm, :lose, 3)),
+    :crash_before(:mill, :sending, 4),
+    :send(oil(:mill, :farm, 1)),
+  ])
+  expect firm.waiting_lines() == [1, 2, 3]
+
+  // The packet that the crash stopped never met its plan.
+  _ = firm.play([:wait(1)])
+  expect firm.waiting_lines() == [1, 3]
+
+  _ = firm.play([:restart(:mill), :wait(1)])
+  expect firm.waiting_lines() == [3] and firm.levels() == [899, 500, 0]
 }

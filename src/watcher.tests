@@ -71,7 +71,7 @@ fn Watcher.refusal_for(self, command: Command) -> Refusal? {
       if entry.kind is not :press or entry.liters <= available { return none }
       :not_enough_oil(tank, available)
     }
-    :snapshot(site) | :crash_before(site, _) if @sites[site].is_down => :down(site)
+    :snapshot(site) | :crash_before(site, _, _) if @sites[site].is_down => :down(site)
     :restart(site) if not @sites[site].is_down => :running(site)
     else => none
   }
@@ -97,7 +97,7 @@ fn Watcher.follow_command(edit self, command: Command, events: [Event]) {
     :book(entry) => expect events == [:booked(entry)]
     :undo(tank) => expect events is [:undone(entry)] and entry.tank == tank
     :crashes(crashes) => @crashes = crashes
-    :crash_before(site, point) => @sites[site].planned.add(point)
+    :crash_before(site, point, _) => @sites[site].planned.add(point)
     :crash(site) => {
       expect events == if @sites[site].is_down { [] } else { [:crashed(site, none)] }
       @sites[site].restarts_between = none

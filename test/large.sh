@@ -71,6 +71,17 @@ for reason in \
   [ "$(grep -cxF "  $reason" out)" = 100000 ] || { echo "expected in each: $reason"; exit 1; }
 done
 
+echo "400,000 planned faults, of which half happen"
+awk 'BEGIN {
+  print "tank mill.press 900000\ntank farm.north 0"
+  for (i = 0; i < 200000; i++) print "repeat transfer mill farm\nlose part mill farm"
+  for (i = 0; i < 200000; i++) print "send mill.press farm.north 1"
+  print "wait 10000"
+}' | timeout 60 "$PROGRAM" > out
+seq -f 'line %.0f planned a fault that never happened' 4 2 400002 > expected
+echo '== At the end, tick 10000: 0 of 0 snapshots complete' >> expected
+cmp out expected
+
 echo "a season of a million entries, with 10,000 snapshots each reconciled with its starter's last"
 awk 'BEGIN {
   split("mill farm bottler", site)
