@@ -1327,3 +1327,51 @@ test "plans befall successive packets, and get them through any loss" with scena
     expect run_command("--trace", input: input) == CommandResult { stdout: "{expected}\n" }
   })
 }
+
+test "snapshots that an outage held up list all their oil in transit, and no more" with scenarios {
+  input = """
+    tank mill.press 900
+    tank farm.north 0
+    crash bottler
+    cut mill farm
+    send mill.press farm.north 1
+    send mill.press farm.north 2
+    snapshot farm
+    wait 1
+    send mill.press farm.north 3
+    snapshot farm
+    wait 1
+    mend mill farm
+    wait 30
+    show
+    send mill.press farm.north 4
+    restart bottler
+    wait 30
+    """
+  with_tool(() => expect_output(input, """
+    == At tick 32: 0 of 2 snapshots complete
+    snapshot farm-1: INCOMPLETE, no part from mill, farm, bottler
+      mill awaits a marker from bottler (down)
+      farm awaits a marker from bottler (down)
+      bottler (down) has not recorded
+    snapshot farm-2: INCOMPLETE, no part from mill, farm, bottler
+      mill awaits a marker from bottler (down)
+      farm awaits a marker from bottler (down)
+      bottler (down) has not recorded
+    == At the end, tick 62: 2 of 2 snapshots complete
+    snapshot farm-1: complete
+      mill.press                           894 L
+      farm.north                             0 L
+      in transit mill.press -> farm.north    1 L
+      in transit mill.press -> farm.north    2 L
+      in transit mill.press -> farm.north    3 L
+      total                                900 L
+    snapshot farm-2: complete
+      mill.press                           894 L
+      farm.north                             0 L
+      in transit mill.press -> farm.north    1 L
+      in transit mill.press -> farm.north    2 L
+      in transit mill.press -> farm.north    3 L
+      total                                900 L
+    """))
+}

@@ -1,3 +1,4 @@
+import tasks
 import ./helpers { entry, oil }
 import ./network { Traffic }
 
@@ -307,4 +308,27 @@ test "a plan waits until it befalls a packet, though that may still be on its wa
 
   _ = firm.play([:restart(:mill), :wait(1)])
   expect firm.waiting_lines() == [3] and firm.levels() == [899, 500, 0]
+}
+
+// One site is down, and the other two are cut off while one sends oil and the other counts. Once
+// their link is mended, each snapshot has the oil in transit on it, but none can finish.
+fn count_through_outage(from: Site, to: Site, down: Site, rounds: Int) -> List<Int?> {
+  var firm = Simulation.new(Cluster.new([900_000], [900_000], [900_000]), 0)
+  _ = firm.play([:crash(down), :network(:cut(from, to))])
+  for _ in 0..rounds {
+    _ = firm.play(List.filled(50, Command.send(oil(from, to, 1))) + [:snapshot(to), :wait(1)])
+  }
+
+  firm.run(:network(:mend(from, to)), (_, _) => {})
+  firm.run(:wait(10_000), (_, _) => {})
+  expect firm.cluster.node(to).ledger.levels == [900_000 + 50 * rounds]
+  firm.totals()
+}
+
+test "counting through a long outage takes little memory" {
+  totals = tasks.isolated(
+    limits: tasks.Limits { memory: 200 << 20 },
+    () => count_through_outage(:mill, :farm, down: :bottler, rounds: 1000),
+  )
+  expect totals == List.filled(1000, none)
 }
