@@ -21,6 +21,11 @@ pub type Ledger {
   pub readonly recordings: Map<SnapshotId, Part> = Map(),  // this site's own parts
   pub readonly started: Size = 0,                          // how many snapshots it has started
 }
+  // An unfinished part is never shown, so it takes no memory for its oil in transit.
+  claim every _, part in @recordings {
+    part.is_finished() or every slot: Slot { part.cuts[slot].in_transit().is_empty() }
+  }
+
   // The tanks hold the opening stock, plus what came in, less what went out.
   claim @levels.sum() == @opening.sum() + @books.gain() + @links[0].gain() + @links[1].gain()
 
