@@ -94,4 +94,5 @@ None.
 - A `crash … before` waits until it happens, even through another crash and a restart, and the site
   doesn't crash by chance meanwhile. A site can await both kinds. Asking again for one that it
   already awaits changes nothing.
-- A site keeps every message that it has sent or received, so memory grows with the run.
+- Counting through an outage has to take little memory while the parts can't finish: under 200 MB
+  for 1,000 snapshots among 50,000 transfers, and under 500 MB for 2,000 among 200,000.

@@ -137,6 +137,15 @@ these, and the exit status is still 0.
 
 src/cluster.stet joins the three nodes, and src/simulation.stet and src/network.stet add time and luck.
 
+## Memory
+A site keeps every message, so memory grows with the run. An unfinished part takes none for its oil
+in transit, since it only notes where that is in the site's log. So 2,000 snapshots that can't
+finish, each with 200,000 transfers in transit, take about 55 MB.
+
+A finished part has its own list. **Each transfer takes about 64 bytes for each snapshot that lists
+it,** or 128 if the part has to travel to the starter. So 1,000 snapshots that each list 50,000
+transfers take over 3 GB. Printing also takes about 160 bytes a row, one snapshot at a time.
+
 ## What's proved
 These hold for every order in which packets are delivered, lost or repeated and sites crash. They
 assume that a crash never leaves a save half done. A message is a transfer, a marker or a site's
@@ -151,6 +160,8 @@ part of a snapshot. Its sender queues it, and it has arrived only once its recei
   revised.
 - A snapshot lists as in transit just the transfers that left their tank before the sender recorded,
   and hadn't arrived when the receiver did. No site records oil that left after its sender recorded.
+- A part holds no list of oil in transit until it's finished. What a run takes in bytes is only
+  tested or measured.
 - A snapshot has a total only if it has the finished part of all three sites. It does have one
   whenever every queued message has arrived.
 - The sites that it lists as missing are just those whose parts it lacks, once each and in order.
@@ -224,6 +235,8 @@ that showing a snapshot or a statement only reads the simulation.
   be pressed and bottled, and the limit on pressing that keeps every sum in range.
 - Resending stays quick, however long the backlog and however large a part is. Outages of a million
   ticks, with 200,000 transfers waiting or in transit, have to end within a minute (test/large.sh).
+- 1,000 snapshots that can't finish, among 50,000 transfers, are played under a limit of 200 MB
+  (src/simulation.tests).
 - Large runs: a million transfers with nearly 10,000 snapshots take about 2 s and 300 MB. A million
   entries with 10,000 snapshots and statements take about 1 s and 170 MB, and undoing them all takes
   no longer.

@@ -151,7 +151,7 @@ fn Audit.check(self, id: SnapshotId) {
       if had_left and not had_arrived { in_transit.push(shipment.transfer) }
     }
 
-    listed = part.cuts.flat_map(cut => copy cut.in_transit())
+    listed = part.in_transit[0] + part.in_transit[1]
     expect listed.sorted_by(transfer => transfer.liters) == in_transit
     expect part.levels == recording.levels
     for kind in EntryKind.all {

@@ -382,5 +382,6 @@ spec fn Cluster.cuts_agree(self, from: Site, sender: Part, to: Site, receiver: P
   log = link_of(@nodes, from, to).sent
   sent = sender.cuts[slot_for(from, to)].sent
   cut = receiver.cuts[slot_for(to, from)]
-  cut.received <= sent <= log.size and cut.in_transit() == transfers_in(log[cut.received..sent])
+  cut.received <= sent <= log.size
+    and receiver.in_transit[slot_for(to, from)] == transfers_in(log[cut.received..sent])
 }

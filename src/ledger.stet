@@ -23,7 +23,7 @@ pub type Ledger {
 }
   // An unfinished part is never shown, so it takes no memory for its oil in transit.
   claim every _, part in @recordings {
-    part.is_finished() or every slot: Slot { part.cuts[slot].in_transit().is_empty() }
+    part.is_finished() or every slot: Slot { part.in_transit[slot].is_empty() }
   }
 
   // The tanks hold the opening stock, plus what came in, less what went out.
@@ -108,12 +108,14 @@ pub spec fn Ledger.has_shipped_as(self, before: Ledger) -> Bool {
   }
 }
 
-// Whether all that has happened to the earlier recordings is that some of their cuts have closed.
+// Whether all that has happened to the earlier recordings is that some of their cuts have closed,
+// and those that this finished have listed their oil in transit.
 pub spec fn Ledger.keeps_recordings_of(self, before: Ledger) -> Bool {
   every id, earlier in before.recordings {
     @recordings.get(id) is some(part)
       and part.levels == earlier.levels
       and part.books == earlier.books
+      and (not earlier.is_finished() or part.in_transit == earlier.in_transit)
       and every slot: Slot {
         cut = earlier.cuts[slot]
         part.cuts[slot].sent == cut.sent
@@ -126,11 +128,18 @@ pub spec fn Ledger.keeps_recordings_of(self, before: Ledger) -> Bool {
 pub spec fn is_true_part(opening: [Liters], links: [Link; 2], id: SnapshotId, part: Part) -> Bool {
   links[0].bears_out(id, part.cuts[0])
     and links[1].bears_out(id, part.cuts[1])
+    and lists_its_transit(links, part)
     and part.levels.sum()
       == opening.sum()
         + part.books.gain()
         + links[0].gain_at(part.cuts[0])
         + links[1].gain_at(part.cuts[1])
+}
+
+pub spec fn lists_its_transit(links: [Link; 2], part: Part) -> Bool {
+  not part.is_finished()
+    or part.in_transit[0] == links[0].transfers_across(part.cuts[0])
+      and part.in_transit[1] == links[1].transfers_across(part.cuts[1])
 }
 
 pub spec fn has_true_levels(site: Site, opening: [Liters], links: [Link; 2], part: Part) -> Bool {
@@ -324,17 +333,20 @@ fn Ledger.record(edit self, id: SnapshotId) {
 }
 
 // Takes in a neighbor's marker, which settles what was in transit from that neighbor. If that
-// finishes this site's part, sends it to the site that started the snapshot.
+// finishes this site's part, lists its oil in transit and sends it to the snapshot's starter.
 fn Ledger.close_cut(edit self, id: SnapshotId, slot: Slot) {
-  edit cut = @recordings[id].cuts[slot]
-  if cut.closing is not none { panic("a neighbor sends one marker for each snapshot") }
+  edit part = @recordings[id]
+  if part.cuts[slot].closing is not none { panic("a neighbor sends one marker for each snapshot") }
 
-  cut.closing = @links[slot].closing(cut)
-  @links[slot].log_received(:marker(id))
-
-  part = @recordings[id]
-  if part.is_finished() and id.starter != @site {
-    @links[@site.slot_of(id.starter)].log_sent(:part(id, Frozen.of(part)))
+  part.cuts[slot].closing = @links[slot].close(id)
+  if part.is_finished() {
+    part.in_transit = [
+      @links[0].in_transit(id, part.cuts[0]),
+      @links[1].in_transit(id, part.cuts[1]),
+    ]
+    if id.starter != @site {
+      @links[@site.slot_of(id.starter)].log_sent(:part(id, Frozen.of(part)))
+    }
   }
 
   prove every side: Slot {

@@ -55,7 +55,7 @@ test "oil is in transit if it left before one recording and came after the other
   pass_next(mill, edit farm)
   snapshot = farm.snapshot(id)
   expect snapshot.mill?.levels == [70] and snapshot.farm?.levels == [20]
-  expect snapshot.farm is some(part) and part.cuts[0].in_transit() == [oil(:mill, :farm, 30)]
+  expect snapshot.farm is some(part) and part.in_transit[0] == [oil(:mill, :farm, 30)]
   expect snapshot.total() == 123
   expect farm.levels == [55]
 }

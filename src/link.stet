@@ -92,7 +92,7 @@ pub spec fn Link.tank_gain_at(self, tank: Tank, cut: Cut) -> Int {
   oil_to(tank, @received.first_items(cut.received)) - oil_from(tank, @sent.first_items(cut.sent))
 }
 
-// Whether a cut says truly where this snapshot's markers are in the logs, and what was in transit.
+// Whether a cut says truly where this snapshot's markers are in the logs.
 pub spec fn Link.bears_out(self, id: SnapshotId, cut: Cut) -> Bool {
   cut.sent < @sent.size
     and @sent[cut.sent] == :marker(id)
@@ -101,7 +101,7 @@ pub spec fn Link.bears_out(self, id: SnapshotId, cut: Cut) -> Bool {
     and if cut.closing is some(closing) {
       cut.received <= closing.marker < @received.size
         and @received[closing.marker] == :marker(id)
-        and closing.in_transit == transfers_in(@received[cut.received..closing.marker])
+        and closing.transfers == transfers_in(@received[..closing.marker]).size
     } else {
       true
     }
@@ -114,15 +114,31 @@ pub fn Link.mark(edit self, id: SnapshotId) -> Cut {
   cut
 }
 
-// Closes a cut, when the neighbor's marker is the next message to be received.
-pub fn Link.closing(self, cut: Cut) -> Closing {
-  proved require cut.received <= @received.size
-  proved require cut.transfers == transfers_in(@received[..cut.received]).size
-  claim result.marker == @received.size
-  claim result.in_transit == transfers_in(@received[cut.received..])
+// Logs the neighbor's marker, and returns the place where it closes the cut.
+pub fn Link.close(edit self, id: SnapshotId) -> Closing {
+  closing = Closing { marker: @received.size, transfers: @transfers.size }
+  @log_received(:marker(id))
+  closing
+}
 
-  proof transfers_join(@received[..cut.received], @received[cut.received..])
-  Closing { marker: @received.size, in_transit: @transfers[cut.transfers..] }
+// The transfers that came between a recording and the neighbor's marker.
+pub spec fn Link.transfers_across(self, cut: Cut) -> [Transfer] {
+  if cut.closing is some(closing) and cut.received <= closing.marker <= @received.size {
+    transfers_in(@received[cut.received..closing.marker])
+  } else {
+    []
+  }
+}
+
+// Copies those out, with no search of the log.
+pub fn Link.in_transit(self, id: SnapshotId, cut: Cut) -> List<Transfer> {
+  proved require @bears_out(id, cut)
+  claim result == @transfers_across(cut)
+
+  closing = cut.closing else panic("the neighbor's marker has come")
+  proof transfers_join(@received[..cut.received], @received[cut.received..closing.marker])
+  proof transfers_join(@received[..closing.marker], @received[closing.marker..])
+  @transfers[cut.transfers..closing.transfers]
 }
 
 proof fn transfers_join(earlier: [Message], later: [Message]) {

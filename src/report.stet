@@ -24,7 +24,7 @@ pub fn snapshot_text(script: Script, firm: Simulation, snapshot: Snapshot) -> Te
       rows.push(["  {script.name_of(Tank { site, index })}", liters_text(level)])
     }
 
-    for cut in part.cuts { in_transit.extend(cut.in_transit()) }
+    for transfers in part.in_transit { in_transit.extend(transfers) }
   }
 
   for transfer in in_transit {

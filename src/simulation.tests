@@ -242,8 +242,7 @@ test "a cut spares a packet that has left, but not one that's waiting for the ne
 test "a transfer of no oil is carried and listed like any other" {
   var firm = small_firm()
   _ = firm.play([:send(oil(:bottler, :mill, 0)), :snapshot(:mill), :wait(3)])
-  expect firm.snapshots()[0].mill is some(part)
-    and part.cuts[1].in_transit() == [oil(:bottler, :mill, 0)]
+  expect firm.snapshots()[0].mill is some(part) and part.in_transit[1] == [oil(:bottler, :mill, 0)]
 }
 
 // Each site sends 10 liters round the ring 40 times and starts snapshots, amid every kind of fault.

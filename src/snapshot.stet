@@ -13,14 +13,14 @@ pub data Cut {
   closing: Closing? = none,  // none until the neighbor's marker has come
 }
 
-// The number of the neighbor's marker, and the transfers that came between the recording and it.
-pub data Closing { marker: Size, in_transit: List<Transfer> }
+// The number of the neighbor's marker, and how many transfers had come before it.
+pub data Closing { marker: Size, transfers: Size }
 
-// Parts share their books until the site makes another entry.
-pub data Part { levels: List<Liters>, books: Frozen<Books>, cuts: [Cut; 2] }
-
-pub fn Cut.in_transit(self) -> [Transfer] {
-  if @closing is some(closing) { closing.in_transit } else { [] }
+pub data Part {
+  levels: List<Liters>,
+  books: Frozen<Books>,  // parts share these until the site makes another entry
+  cuts: [Cut; 2],
+  in_transit: [List<Transfer>; 2] = [[], []],  // from each neighbor, listed as the part finishes
 }
 
 pub fn Part.is_finished(self) -> Bool {
@@ -31,8 +31,8 @@ pub fn Part.is_finished(self) -> Bool {
 
 pub fn Part.liters(self) -> Int {
   @levels.sum()
-    + @cuts[0].in_transit().sum(transfer => transfer.liters)
-    + @cuts[1].in_transit().sum(transfer => transfer.liters)
+    + @in_transit[0].sum(transfer => transfer.liters)
+    + @in_transit[1].sum(transfer => transfer.liters)
 }
 
 // How far a site has got with its own part.

@@ -49,6 +49,27 @@ awk 'BEGIN {
   print "wait 1000000\nrestart bottler\nwait 100"
 }' | expect_counted 1
 
+# Prints a script in which the bottler is down, and the farm counts while it's cut off from the mill.
+make_outage() {
+  awk -v rounds="$1" -v transfers="$2" -v last="$3" 'BEGIN {
+    print "tank mill.press 15000000\ntank farm.north 0\ncrash bottler\ncut mill farm"
+    for (i = 0; i < rounds; i++) {
+      for (j = 0; j < transfers; j++) print "send mill.press farm.north 1"
+      print "snapshot farm\nwait 1"
+    }
+    print "mend mill farm\nwait 10000\n" last
+  }'
+}
+
+echo "2,000 snapshots that can't finish, each with 200,000 transfers in transit"
+make_outage 2000 100 '' | timeout 60 "$PROGRAM" > out
+[ "$(grep -c INCOMPLETE out)" = 2000 ]
+[ "$(wc -l < out)" -eq 8001 ]
+
+echo "100 such snapshots, each with 5,000, which finish after a restart"
+make_outage 100 50 'restart bottler\nwait 1000' | expect_counted 100
+[ "$(grep -c '^  in transit' out)" = 500000 ]
+
 echo "100,000 snapshots that all overlap"
 awk 'BEGIN {
   print "tank mill.press 15000000"

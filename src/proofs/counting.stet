@@ -30,7 +30,7 @@ proof fn link_is_counted_once(
   claim cluster.cuts_agree(from, sender, to, receiver)
   claim oil_in(sent.first_items(outgoing.sent))
     == oil_in(received.first_items(incoming.received))
-      + incoming.in_transit().sum(transfer => transfer.liters)
+      + receiver.in_transit[slot_for(to, from)].sum(transfer => transfer.liters)
 
   prove is_in_step(cluster.nodes, from, to)
   prove link_of(cluster.nodes, to, from).bears_out(id, incoming)

@@ -6,7 +6,10 @@ proof fn cut_stays_true(before: Link, link: Link, id: SnapshotId, earlier: Cut, 
   require before.sent.is_prefix_of(link.sent) and before.received.is_prefix_of(link.received)
   require before.bears_out(id, earlier)
   require cut.sent == earlier.sent and cut.received == earlier.received
-  claim if cut == earlier { link.bears_out(id, cut) }
+  claim if cut == earlier {
+    link.bears_out(id, cut) and link.transfers_across(cut) == before.transfers_across(earlier)
+  }
+
   claim link.gain_at(cut) == before.gain_at(earlier)
   claim every tank: Tank {
     link.tank_gain_at(tank, cut) == before.tank_gain_at(tank, earlier)
@@ -19,6 +22,7 @@ proof fn part_stays_true(before: Ledger, links: [Link; 2], id: SnapshotId, part:
   spec earlier = before.recordings[id]
 
   require part.levels == earlier.levels and part.books == earlier.books
+  require part == earlier or lists_its_transit(links, part)
   require every slot: Slot {
     cut = part.cuts[slot]
     before.links[slot].sent.is_prefix_of(links[slot].sent)
