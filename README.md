@@ -207,6 +207,16 @@ part of a snapshot. Its sender queues it, and it has arrived only once its recei
 - A site that's down has no memory, whether it crashed by the script or by chance. Losing its memory
   leaves its ledger as it was.
 
+**Planned faults.** These are about single steps. That over a whole run each plan either happens
+once or is listed once is only tested.
+- A `lose`, `repeat` or `delay` joins the end of the queue for its kind of packet, sender and
+  receiver, and no change to the network takes it away.
+- A packet that isn't cut off suffers the oldest plan in its queue, whatever its luck. That plan is
+  then used up, and all others still wait.
+- A `crash … before` that's accepted is awaited, under the line that first asked for it. When a site
+  is checked for a crash that it awaits, it crashes, and just that plan is used up.
+- The lines that are worked out for the end of a run are just those of the waiting plans, in order.
+
 **Where the proofs stop.** They begin once the sites have their opening stock and a command has been
 read. They end at one snapshot's or statement's figures and reasons, before those are put into words
 and tanks get their names. They don't say that a message ever arrives, or that the program can't
@@ -224,6 +234,8 @@ that showing a snapshot or a statement only reads the simulation.
 - The clock and the faults: when packets arrive and are resent, when sites crash and restart, that
   no planned crash is skipped, and that a site does nothing while it's down. A watcher checks random
   scripts' events (src/watcher.tests), and examples check the rates and times.
+- Each planned fault happens once or is listed once, under its own line's number. A planner ticks
+  off the plans of random scripts against their traces (src/planner.tests).
 - All that's printed, including that every snapshot is shown, that each figure stands beside the
   right tank's name, and that each missing site gets its one line, with ` (down)` where it belongs.
   So are the `books:` line, that a statement has one row for each sum that isn't 0, the order of its

@@ -26,7 +26,7 @@ pub type Change =
   | mend(Site, Site)
   | plan(Traffic, Mishap, line_number: Size)  // befalls the next such packet, in place of its luck
 
-data Plan { mishap: Mishap, line_number: Size }
+pub data Plan { mishap: Mishap, line_number: Size }
 
 pub type Network {
   loss: Percent = 0,
@@ -36,10 +36,26 @@ pub type Network {
   planned: Map<Traffic, Deque<Plan>> = Map(),  // each stays until it befalls a packet
 }
 
+// The plans that await such packets, oldest first.
+pub spec fn Network.plans_for(self, traffic: Traffic) -> [Plan] {
+  if @planned.get(traffic) is some(plans) { plans.into_list() } else { [] }
+}
+
 // Starts as a perfect network, on which every packet takes one tick.
 pub fn Network.new() -> Network { Network {} }
 
 pub fn Network.apply(edit self, change: Change) {
+  // A plan joins the end of its own queue, and no change takes one away.
+  claim every traffic: Traffic {
+    added: [Plan] = if change is :plan(named, mishap, line_number) and named == traffic {
+      [Plan { mishap, line_number }]
+    } else {
+      []
+    }
+
+    @plans_for(traffic) == (old self).plans_for(traffic) + added
+  }
+
   match change {
     :loss(chance) => @loss = chance
     :repeats(chance) => @repeats = chance
@@ -53,6 +69,11 @@ pub fn Network.apply(edit self, change: Change) {
 
 // The lines whose plans haven't befallen a packet.
 pub fn Network.waiting_lines(self) -> List<Size> {
+  claim every line: Size {
+    result.has(line)
+      == any traffic: Traffic { @plans_for(traffic).any(plan => plan.line_number == line) }
+  }
+
   @planned.values().flat_map(plans => plans.map(plan => plan.line_number))
 }
 
@@ -62,6 +83,25 @@ pub fn Network.patience(self) -> Size { 2 * @delay.longest + 8 }
 pub type Fate = lost | once(Ticks) | twice(Ticks, Ticks)
 
 pub fn Network.fate(edit self, packet: Packet, edit rng: random.Rng) -> Fate {
+  spec own = traffic_of(packet)
+  spec is_cut_off = (old @cut).has((packet.from, packet.to))
+  spec next = if is_cut_off { none } else { (old self).plans_for(own).first() }
+
+  // A packet that isn't cut off suffers the oldest plan for it, whatever its luck.
+  claim if next is some(plan) {
+    match plan.mishap {
+      :lose => result is :lost
+      :repeat => result is :twice(_, _)
+      :delay(ticks) => result == :once(ticks)
+    }
+  }
+
+  // That plan is then used up, and all others still wait.
+  claim every traffic: Traffic {
+    before = (old self).plans_for(traffic)
+    @plans_for(traffic) == if traffic == own and next is not none { before[1..] } else { before }
+  }
+
   if @cut.has((packet.from, packet.to)) { return :lost }
 
   match @next_planned(packet) else @draw_mishap(edit rng) {
@@ -73,8 +113,7 @@ pub fn Network.fate(edit self, packet: Packet, edit rng: random.Rng) -> Fate {
 }
 
 fn Network.next_planned(edit self, packet: Packet) -> Mishap? {
-  traffic = Traffic { kind: kind_of(packet.payload), from: packet.from, to: packet.to }
-  edit plans = @planned.get(traffic) else return none
+  edit plans = @planned.get(traffic_of(packet)) else return none
   plans.pop_front()?.mishap
 }
 
@@ -86,6 +125,10 @@ fn Network.draw_mishap(self, edit rng: random.Rng) -> Mishap? {
   } else {
     none
   }
+}
+
+fn traffic_of(packet: Packet) -> Traffic {
+  Traffic { kind: kind_of(packet.payload), from: packet.from, to: packet.to }
 }
 
 fn kind_of(payload: Payload) -> Kind {

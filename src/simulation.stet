@@ -82,6 +82,10 @@ pub fn Simulation.snapshots(self) -> List<Snapshot> { @started.map(id => @cluste
 
 // The lines whose planned faults haven't happened, in order.
 pub fn Simulation.waiting_lines(self) -> List<Size> {
+  claim result.is_sorted() and every line: Size {
+    result.has(line) == (@network.waiting_lines().has(line) or @planned_crashes.values().has(line))
+  }
+
   (@network.waiting_lines() + @planned_crashes.values()).sorted()
 }
 
@@ -127,6 +131,12 @@ pub fn Simulation.run(edit self, command: Command, observe: fn(Int, Event)) {
       and @cluster.has_recorded(site, id)
   } else {
     @started == old @started
+  }
+
+  // A crash that's planned is awaited, and keeps the line that first asked for it.
+  claim if command is :crash_before(site, point, line_number) and succeeds {
+    @planned_crashes.get((site, point))
+      == ((old @planned_crashes).get((site, point)) else line_number)
   }
 
   // No other command ships oil, or changes a journal.
@@ -284,6 +294,13 @@ fn Simulation.save_arrivals(edit self, site: Site, slot: Slot) {
 // Crashes the site if the script or its luck says so, and returns whether it did.
 fn Simulation.maybe_crash(edit self, site: Site, point: CrashPoint) -> Bool {
   claim if result { @statuses[Int(site)] is :down(_) } else { @statuses == old @statuses }
+
+  // A planned crash happens when its moment comes, and just that plan is then used up.
+  claim if (old @planned_crashes).has((site, point)) { result }
+  claim every moment: (Site, CrashPoint) {
+    @planned_crashes.get(moment)
+      == if moment == (site, point) { none } else { (old @planned_crashes).get(moment) }
+  }
 
   until: Int? = if @planned_crashes.swap_remove((site, point)) is not none {
     none
