@@ -10,7 +10,11 @@ None.
 - Oil enters by `press`, and leaves by `bottle` and `waste`. Each of those lines is an entry.
 - `undo` takes back a tank's latest entry that hasn't been undone, and never a transfer.
 - A statement nets an undo into its entry's row, and gives it no row of its own.
+- `undo` passes over a refused entry without a word.
 - `delay` holds back one packet, and not its resent copies.
+- Plans for the same kind of packet, sender and receiver befall successive packets, one each, in
+  place of their luck. So a planned `delay` or `repeat` gets through `loss 100%`.
+- The time between resends is fixed, so cuts that come at just that interval can lose every try.
 - A transfer may queue behind markers.
 - Tank names are compared exactly, even if they look alike.
 

@@ -111,6 +111,11 @@ script says otherwise.
 `delay` holds back one packet, and not its resent copies. `cut` makes a marker as late as you like:
 cut its link before it's sent, and `mend` the link when it should get through.
 
+Plans for the same kind of packet, sender and receiver befall successive packets, one each, in place
+of their luck. So a planned `delay` or `repeat` gets through `loss 100%`.
+
+The time between resends is fixed, so cuts that come at just that interval can lose every try.
+
 Directly before `== At the end`, each `lose`, `repeat`, `delay` or `crash … before` that's still
 waiting is listed, in the script's order:
 

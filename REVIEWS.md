@@ -79,6 +79,7 @@ both. It also says that the proofs assume that no crash tears a save, and don't 
 line once and in order.
 
 ### For the owner to decide
+All have since been decided, and NOTES.md and README.md have the answers.
 - **Should a statement mark oil that an `undo` gave back?** This is the open question in NOTES.md.
   The rows add up, but only a missing minus sign shows that `wasted farm.north  1,485 L` is oil
   regained, so it's easily read as a loss. It also hides the 15 L that was wasted in that period.
@@ -116,7 +117,7 @@ the built program:
 None found. What README.md calls proved wasn't checked again, as the issue asked.
 
 ### For the owner to decide
-The second review's three questions are still open. These are new, and none makes a figure wrong.
+All have since been decided, and NOTES.md and README.md have the answers.
 - **Should a run say that a planned fault never happened?** `lose part farm mill`, `snapshot farm`
   and `wait 5` lose nothing, since parts go to the starter, and the run prints a complete snapshot
   with no warning. A `crash mill before saving` that never comes also turns off the mill's crashes

@@ -331,3 +331,15 @@ test "counting through a long outage takes little memory" {
   )
   expect totals == List.filled(1000, none)
 }
+
+test "cuts that come at just the time between resends lose every try" {
+  (ticks_mended, arrived) = each((8, 1), (9, 0), (10, 1))
+  var firm = small_firm()
+  _ = firm.play([:send(oil(:mill, :farm, 1))])
+  for _ in 0..100 {
+    _ = firm.play([:network(:cut(:mill, :farm)), :wait(1)])
+    _ = firm.play([:network(:mend(:mill, :farm)), :wait(ticks_mended)])
+  }
+
+  expect firm.levels() == [899, 500 + arrived, 0]
+}
