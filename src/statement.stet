@@ -176,6 +176,8 @@ pub fn reconcile(cluster: Cluster, period: Period) -> Statement {
       and second.sum_for(row.kind, row.tank) == oil_counted(cluster, period.second, row)
   } by {
     a_sum_is_the_oil_counted(cluster, first, period.first, row)
+
+    // The same reason holds at the other end.
     a_sum_is_the_oil_counted(cluster, second, period.second, row)
   }
 
