@@ -8,6 +8,9 @@ type Planner { waiting: List<Plan> = [], cut: Set<(Text, Text)> = Set() }
 // The lines of a `random_script`, or of the start of one, whose faults never happened.
 pub fn unmet_lines(script: Str, trace: Str) -> List<Int> {
   var planner = Planner {}, events = Deque.of(trace.lines().filter(line => line.starts_with("[")))
+  refused = Set.of(
+    trace.lines().filter(line => line.contains(" is refused: ")).map(line => "{line.cut(':').0}")
+  )
   var now = 0
   for index, line in script.lines() {
     words = line.words().map(word => "{word}")
@@ -17,7 +20,7 @@ pub fn unmet_lines(script: Str, trace: Str) -> List<Int> {
         planner.see(event.words().list()[1..])
         events.pop_front()
       }
-    } else if not trace.contains("line {index + 1} is refused") {
+    } else if not refused.has("line {index + 1} is refused") {
       planner.read(index + 1, words)
     }
   }
