@@ -8,18 +8,19 @@ import ./planner
 const late_marker: [u8] = embed "../examples/late-marker.oil"
 const crash: [u8] = embed "../examples/crash.oil"
 const storm: [u8] = embed "../examples/storm.oil"
-const three_tanks = "tank mill.press 900\ntank farm.north 5000\ntank bottler.line 40"
-const season_tanks = "tank mill.vat 900\ntank farm.north 5000\ntank bottler.line 40"
+const three_tanks = "tank mill.vat 900\ntank farm.north 5000\ntank bottler.line 40"
 
 fn with_tool(scene: fn()) {
   scenarios.run(main, autostart: false, files: [("in", "tank mill.a 1\n")], scene)
 }
 
-fn expect_output(input: [u8], expected: Str) {
-  expect run_command("", input: input) == CommandResult { stdout: "{expected}\n" }
+// Expects a run that exits with 0, and prints just these lines.
+fn expect_output(input: [u8], expected: Str, options: Str = "") {
+  expect run_command(options, input: input) == CommandResult { stdout: "{expected}\n" }
 }
 
-fn refused(message: Str) -> CommandResult {
+// How a run ends if its script or an option is wrong, so that nothing is played.
+fn wrong_input(message: Str) -> CommandResult {
   CommandResult { exit_code: 2, stderr: "oilsnap: {message}\n" }
 }
 
@@ -113,7 +114,7 @@ test "an incomplete snapshot says which site is down" with scenarios {
       bottler (down) has not recorded
     == At the end, tick 130: 1 of 1 snapshot complete
     snapshot farm-1: complete
-      mill.press      900 L
+      mill.vat        900 L
       farm.north    5,000 L
       bottler.line     40 L
       total         5,940 L
@@ -163,7 +164,7 @@ test "a marker that came early and is only held is still awaited" with scenarios
   input = """
     {three_tanks}
     lose transfer mill farm
-    send mill.press farm.north 120
+    send mill.vat farm.north 120
     snapshot farm
     wait 5
     show
@@ -177,18 +178,18 @@ test "a marker that came early and is only held is still awaited" with scenarios
       bottler.line  40 L
     == At the end, tick 25: 1 of 1 snapshot complete
     snapshot farm-1: complete
-      mill.press                             780 L
-      farm.north                           5,000 L
-      bottler.line                            40 L
-      in transit mill.press -> farm.north    120 L
-      total                                5,940 L
+      mill.vat                             780 L
+      farm.north                         5,000 L
+      bottler.line                          40 L
+      in transit mill.vat -> farm.north    120 L
+      total                              5,940 L
     """))
 }
 
 test "each snapshot has its own lines, which don't widen the rows" with scenarios {
   input = """
     {three_tanks}
-    send mill.press farm.north 120
+    send mill.vat farm.north 120
     snapshot farm
     wait 2
     crash farm
@@ -201,8 +202,8 @@ test "each snapshot has its own lines, which don't widen the rows" with scenario
     snapshot farm-1: INCOMPLETE, no part from mill, bottler
       mill (down) has finished, but its part has not reached farm (down)
       bottler has finished, but its part has not reached farm (down)
-      farm.north                           5,000 L
-      in transit mill.press -> farm.north    120 L
+      farm.north                         5,000 L
+      in transit mill.vat -> farm.north    120 L
     snapshot bottler-1: INCOMPLETE, no part from mill, farm, bottler
       mill (down) has not recorded
       farm (down) has not recorded
@@ -216,7 +217,7 @@ test "a part that came early and is only held hasn't reached the starter" with s
     lose transfer mill farm
     snapshot farm
     wait 1
-    send mill.press farm.north 120
+    send mill.vat farm.north 120
     wait 4
     """
   with_tool(() => {
@@ -411,10 +412,10 @@ test "the seed is 0 if it's left out" with scenarios {
 test "a script that can't be read plays nothing" with scenarios {
   with_tool(() => {
     expect run_command("in").stdout == "== At the end, tick 0: 0 of 0 snapshots complete\n"
-    expect run_command("x") == refused("\"x\": no such file or folder")
-    expect run_command("in --seed x") == refused("--seed has to be an integer (see --help)")
-    expect run_command("", input: [0xff]) == refused("the script isn't UTF-8 text")
-    expect run_command("", input: "show\nwait") == refused("line 2: expected wait TICKS")
+    expect run_command("x") == wrong_input("\"x\": no such file or folder")
+    expect run_command("in --seed x") == wrong_input("--seed has to be an integer (see --help)")
+    expect run_command("", input: [0xff]) == wrong_input("the script isn't UTF-8 text")
+    expect run_command("", input: "show\nwait") == wrong_input("line 2: expected wait TICKS")
   })
 }
 
@@ -445,9 +446,9 @@ test "refusals and mistakes count LF, CR LF and CR as one line end each" with sc
         farm.north    0 L
         total       900 L
       """
-    expect run_command("count.oil") == CommandResult { stdout: "{expected}\n" }
+    expect_output("", expected, options: "count.oil")
     expect run_command("", input: "tank mill.press 900\r\n# next\rsnapshot shop\n")
-      == refused(`line 3: expected mill, farm or bottler, but found "shop"`)
+      == wrong_input(`line 3: expected mill, farm or bottler, but found "shop"`)
   })
 }
 
@@ -462,7 +463,7 @@ test "a script plays the same whichever line ends it uses" (seed: Int) with scen
   with_tool(() => expect run_command("", input: mixed) == run_command("", input: plain))
 }
 
-test "a damaged script is played or refused, and never crashes the tool" (
+test "a damaged script is played or found wrong, and never crashes the tool" (
   position: u16,
   new_byte: u8?,
 ) with scenarios {
@@ -490,27 +491,26 @@ test "a trace shows each packet, save and crash" with scenarios {
     restart farm
     wait 12
     """
-  with_tool(() => {
-    expect run_command("--trace", input: input).stdout.trim_end() == """
-      [0] mill draws 4 L (mill.a -> farm.b)
-      [0] mill sends #1 4 L (mill.a -> farm.b) to farm: lost
-      [1] mill crashes
-      [1] mill restarts with what it saved
-      [1] mill sends #1 4 L (mill.a -> farm.b) to farm: repeated, takes 1 and 1
-      [2] farm gets #1 4 L (mill.a -> farm.b) from mill
-      [2] farm gets #1 4 L (mill.a -> farm.b) from mill: nothing new
-      [2] farm crashes before saving
-      [11] mill sends #1 4 L (mill.a -> farm.b) to farm: takes 1
-      [12] farm is down, and misses #1 4 L (mill.a -> farm.b) from mill
-      [12] farm restarts with what it saved
-      [21] mill sends #1 4 L (mill.a -> farm.b) to farm: takes 1
-      [22] farm gets #1 4 L (mill.a -> farm.b) from mill
-      [22] farm saves 4 L (mill.a -> farm.b) from mill
-      [22] farm sends ack 1 to mill: takes 1
-      [23] mill gets ack 1 from farm
-      == At the end, tick 24: 0 of 0 snapshots complete
-      """
-  })
+  expected = """
+    [0] mill draws 4 L (mill.a -> farm.b)
+    [0] mill sends #1 4 L (mill.a -> farm.b) to farm: lost
+    [1] mill crashes
+    [1] mill restarts with what it saved
+    [1] mill sends #1 4 L (mill.a -> farm.b) to farm: repeated, takes 1 and 1
+    [2] farm gets #1 4 L (mill.a -> farm.b) from mill
+    [2] farm gets #1 4 L (mill.a -> farm.b) from mill: nothing new
+    [2] farm crashes before saving
+    [11] mill sends #1 4 L (mill.a -> farm.b) to farm: takes 1
+    [12] farm is down, and misses #1 4 L (mill.a -> farm.b) from mill
+    [12] farm restarts with what it saved
+    [21] mill sends #1 4 L (mill.a -> farm.b) to farm: takes 1
+    [22] farm gets #1 4 L (mill.a -> farm.b) from mill
+    [22] farm saves 4 L (mill.a -> farm.b) from mill
+    [22] farm sends ack 1 to mill: takes 1
+    [23] mill gets ack 1 from farm
+    == At the end, tick 24: 0 of 0 snapshots complete
+    """
+  with_tool(() => expect_output(input, expected, options: "--trace"))
 }
 
 test "a trace shows what overtook what, and tracing doesn't change the run" with scenarios {
@@ -538,7 +538,7 @@ test "a trace says truly when each copy of a repeated packet will come" with sce
 
 test "entries are traced, and refused at a site that's down or a tank that's short" with scenarios {
   input = """
-    {season_tanks}
+    {three_tanks}
     press mill.vat 1200
     crash mill
     press mill.vat 5
@@ -564,22 +564,20 @@ test "entries are traced, and refused at a site that's down or a tank that's sho
     [4] bottler bottles 0 L (bottler.line)
     == At the end, tick 4: 0 of 0 snapshots complete
     """
-  with_tool(() => {
-    expect run_command("--trace", input: input) == CommandResult { stdout: "{expected}\n" }
-  })
+  with_tool(() => expect_output(input, expected, options: "--trace"))
 }
 
 test "a script that bottles at the farm plays nothing" with scenarios {
-  input = "{season_tanks}\npress mill.vat 10\nshow\nbottle farm.north 10\n"
+  input = "{three_tanks}\npress mill.vat 10\nshow\nbottle farm.north 10\n"
   with_tool(() => {
     expect run_command("", input: input)
-      == refused(`line 6: expected a tank at the bottler, but found "farm.north"`)
+      == wrong_input(`line 6: expected a tank at the bottler, but found "farm.north"`)
   })
 }
 
 test "only a complete snapshot that counts some oil as booked has a books line" with scenarios {
   input = """
-    {season_tanks}
+    {three_tanks}
     waste farm.north 0
     snapshot farm
     waste farm.north 25
@@ -613,7 +611,7 @@ test "only a complete snapshot that counts some oil as booked has a books line" 
 
 test "a statement leads from one snapshot's total to the next one's" with scenarios {
   input = """
-    {season_tanks}
+    {three_tanks}
     snapshot farm
     wait 5
     press mill.vat 1200
@@ -650,7 +648,7 @@ test "a statement leads from one snapshot's total to the next one's" with scenar
 
 test "an entry is counted by when its own site recorded, however late that is" with scenarios {
   input = """
-    {season_tanks}
+    {three_tanks}
     cut mill farm
     cut mill bottler
     send farm.north bottler.line 500
@@ -694,7 +692,7 @@ test "an entry is counted by when its own site recorded, however late that is" w
 
 test "a statement needs two complete snapshots, and no site that's running" with scenarios {
   input = """
-    {season_tanks}
+    {three_tanks}
     press mill.vat 100
     bottle bottler.line 25
     lose part bottler mill
@@ -738,7 +736,7 @@ test "a statement needs two complete snapshots, and no site that's running" with
 
 test "overlapping snapshots can each count an entry that the other doesn't" with scenarios {
   input = """
-    {season_tanks}
+    {three_tanks}
     snapshot mill
     snapshot farm
     waste mill.vat 10
@@ -881,7 +879,7 @@ test "the largest season is booked exactly" with scenarios {
 
 test "a mistyped entry that's undone and made again leaves no trace in the books" with scenarios {
   input = """
-    {season_tanks}
+    {three_tanks}
     waste farm.north 1500
     undo farm.north
     waste farm.north 15
@@ -906,7 +904,7 @@ test "a mistyped entry that's undone and made again leaves no trace in the books
 
 test "undos go back through a tank's entries, past those refused or of 0 liters" with scenarios {
   input = """
-    {season_tanks}
+    {three_tanks}
     press mill.vat 1200
     waste mill.vat 30
     waste farm.north 15
@@ -941,7 +939,7 @@ test "undos go back through a tank's entries, past those refused or of 0 liters"
 
 test "a pressing can't be undone until its tank holds that much again" with scenarios {
   input = """
-    {season_tanks}
+    {three_tanks}
     press mill.vat 1200
     send mill.vat farm.north 2000
     wait 2
@@ -969,7 +967,7 @@ test "a pressing can't be undone until its tank holds that much again" with scen
 
 test "no crash loses an undo or repeats it" with scenarios {
   input = """
-    {season_tanks}
+    {three_tanks}
     crash farm
     undo farm.north
     restart farm
@@ -1043,7 +1041,7 @@ test "a statement leaves out an entry that was undone before it was counted" wit
 
 test "undos are traced, and set off no crash" with scenarios {
   input = """
-    {season_tanks}
+    {three_tanks}
     crash farm before sending
     wait 4
     press mill.vat 1200
@@ -1065,15 +1063,13 @@ test "undos are traced, and set off no crash" with scenarios {
     line 4 planned a fault that never happened
     == At the end, tick 8: 0 of 0 snapshots complete
     """
-  with_tool(() => {
-    expect run_command("--trace", input: input) == CommandResult { stdout: "{expected}\n" }
-  })
+  with_tool(() => expect_output(input, expected, options: "--trace"))
 }
 
 test "a script that undoes at an unknown tank plays nothing" with scenarios {
-  input = "{season_tanks}\nwaste farm.north 15\nshow\nundo farm.south\n"
+  input = "{three_tanks}\nwaste farm.north 15\nshow\nundo farm.south\n"
   with_tool(() => {
-    expect run_command("", input: input) == refused("line 6: there's no tank called farm.south")
+    expect run_command("", input: input) == wrong_input("line 6: there's no tank called farm.south")
   })
 }
 
@@ -1081,13 +1077,13 @@ test "a pressing that's undone still counts toward the limit" with scenarios {
   input = "tank mill.vat 7\npress mill.vat 9223372036854775800\nundo mill.vat\npress mill.vat 1\n"
   reason = "the opening stock and the oil pressed come to more than 9223372036854775807 liters"
   with_tool(() => {
-    expect run_command("", input: input) == refused("line 4: {reason}")
+    expect run_command("", input: input) == wrong_input("line 4: {reason}")
   })
 }
 
 test "an undo leaves an earlier count alone, and the next statement nets it" with scenarios {
   input = """
-    {season_tanks}
+    {three_tanks}
     press mill.vat 1200
     waste farm.north 1500
     snapshot farm
@@ -1323,9 +1319,7 @@ test "plans befall successive packets, and get them through any loss" with scena
     [2] farm sends ack 2 to mill: lost
     == At the end, tick 3: 0 of 0 snapshots complete
     """
-  with_tool(() => {
-    expect run_command("--trace", input: input) == CommandResult { stdout: "{expected}\n" }
-  })
+  with_tool(() => expect_output(input, expected, options: "--trace"))
 }
 
 test "snapshots that an outage held up list all their oil in transit, and no more" with scenarios {
