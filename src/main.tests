@@ -3,248 +3,22 @@ import random
 import server/scenarios { CommandResult, run_command }
 import ./helpers { LineEnd, add_line, random_script }
 
-const late_marker: [u8] = embed "../examples/late-marker.oil"
-const crash: [u8] = embed "../examples/crash.oil"
+pub const late_marker: [u8] = embed "../examples/late-marker.oil"
 const storm: [u8] = embed "../examples/storm.oil"
-const three_tanks = "tank mill.vat 900\ntank farm.north 5000\ntank bottler.line 40"
+pub const three_tanks = "tank mill.vat 900\ntank farm.north 5000\ntank bottler.line 40"
 
 pub fn with_tool(scene: fn()) {
   scenarios.run(main, autostart: false, files: [("in", "tank mill.a 1\n")], scene)
 }
 
 // Expects a run that exits with 0, and prints just these lines.
-fn expect_output(input: [u8], expected: Str, options: Str = "") {
+pub fn expect_output(input: [u8], expected: Str, options: Str = "") {
   expect run_command(options, input: input) == CommandResult { stdout: "{expected}\n" }
 }
 
 // How a run ends if its script or an option is wrong, so that nothing is played.
 fn wrong_input(message: Str) -> CommandResult {
   CommandResult { exit_code: 2, stderr: "oilsnap: {message}\n" }
-}
-
-test "oil is on the right side of an early marker and of a late one" with scenarios {
-  with_tool(() => expect_output(late_marker, """
-    == At the end, tick 11: 1 of 1 snapshot complete
-    snapshot farm-1: complete
-      mill.press                             780 L
-      farm.north                           5,000 L
-      bottler.line                            40 L
-      in transit mill.press -> farm.north    120 L
-      total                                5,940 L
-    """))
-}
-
-test "a snapshot has no total until the last part has come" with scenarios {
-  with_tool(() => expect_output(crash, """
-    == At tick 33: 0 of 1 snapshot complete
-    snapshot mill-1: INCOMPLETE, no part from bottler
-      bottler (down) has finished, but its part has not reached mill
-      mill.press    900 L
-      farm.north  4,700 L
-    == At the end, tick 63: 1 of 1 snapshot complete
-    snapshot mill-1: complete
-      mill.press                               900 L
-      farm.north                             4,700 L
-      bottler.line                              40 L
-      in transit farm.north -> bottler.line    300 L
-      total                                  5,940 L
-    """))
-}
-
-test "each figure stands beside its own tank, and each transfer beside its route" with scenarios {
-  input = """
-    tank farm.south 3000
-    tank mill.spare 70
-    tank bottler.vat 2000
-    tank farm.north 5000
-    tank mill.press 900
-    tank bottler.line 40
-    send mill.press farm.north 120
-    send mill.spare farm.south 7
-    send bottler.line farm.north 15
-    send farm.north bottler.line 300
-    send farm.south mill.press 1000
-    send mill.press farm.south 781
-    lose part mill farm
-    snapshot bottler
-    snapshot farm
-    wait 5
-    """
-  with_tool(() => expect_output(input, """
-    line 12 is refused: mill.press holds only 780 L
-    == At the end, tick 5: 1 of 2 snapshots complete
-    snapshot bottler-1: complete
-      mill.spare                                 63 L
-      mill.press                              1,780 L
-      farm.south                              2,007 L
-      farm.north                              4,835 L
-      bottler.vat                             2,000 L
-      bottler.line                               25 L
-      in transit farm.north -> bottler.line     300 L
-      total                                  11,010 L
-    snapshot farm-1: INCOMPLETE, no part from mill
-      mill has finished, but its part has not reached farm
-      farm.south                             2,000 L
-      farm.north                             4,700 L
-      bottler.vat                            2,000 L
-      bottler.line                             325 L
-      in transit mill.press -> farm.north      120 L
-      in transit mill.spare -> farm.south        7 L
-      in transit bottler.line -> farm.north     15 L
-    """))
-}
-
-test "an incomplete snapshot says which site is down" with scenarios {
-  input = """
-    {three_tanks}
-    crash bottler
-    snapshot farm
-    wait 100
-    show
-    restart bottler
-    wait 30
-    """
-  with_tool(() => expect_output(input, """
-    == At tick 100: 0 of 1 snapshot complete
-    snapshot farm-1: INCOMPLETE, no part from mill, farm, bottler
-      mill awaits a marker from bottler (down)
-      farm awaits a marker from bottler (down)
-      bottler (down) has not recorded
-    == At the end, tick 130: 1 of 1 snapshot complete
-    snapshot farm-1: complete
-      mill.vat        900 L
-      farm.north    5,000 L
-      bottler.line     40 L
-      total         5,940 L
-    """))
-}
-
-test "it says which sites can't reach each other" with scenarios {
-  input = """
-    {three_tanks}
-    cut mill bottler
-    snapshot farm
-    wait 100
-    """
-  with_tool(() => expect_output(input, """
-    == At the end, tick 100: 0 of 1 snapshot complete
-    snapshot farm-1: INCOMPLETE, no part from mill, bottler
-      mill awaits a marker from bottler
-      bottler awaits a marker from mill
-      farm.north  5,000 L
-    """))
-}
-
-test "it says how each site stands now, even if the starter can't know" with scenarios {
-  input = """
-    {three_tanks}
-    snapshot farm
-    show
-    wait 1
-    crash farm
-    wait 5
-    """
-  with_tool(() => expect_output(input, """
-    == At tick 0: 0 of 1 snapshot complete
-    snapshot farm-1: INCOMPLETE, no part from mill, farm, bottler
-      mill has not recorded
-      farm awaits a marker from mill and from bottler
-      bottler has not recorded
-    == At the end, tick 6: 0 of 1 snapshot complete
-    snapshot farm-1: INCOMPLETE, no part from mill, farm, bottler
-      mill has finished, but its part has not reached farm (down)
-      farm (down) awaits a marker from mill and from bottler
-      bottler has finished, but its part has not reached farm (down)
-    """))
-}
-
-test "a marker that came early and is only held is still awaited" with scenarios {
-  input = """
-    {three_tanks}
-    lose transfer mill farm
-    send mill.vat farm.north 120
-    snapshot farm
-    wait 5
-    show
-    wait 20
-    """
-  with_tool(() => expect_output(input, """
-    == At tick 5: 0 of 1 snapshot complete
-    snapshot farm-1: INCOMPLETE, no part from mill, farm
-      mill has finished, but its part has not reached farm
-      farm awaits a marker from mill
-      bottler.line  40 L
-    == At the end, tick 25: 1 of 1 snapshot complete
-    snapshot farm-1: complete
-      mill.vat                             780 L
-      farm.north                         5,000 L
-      bottler.line                          40 L
-      in transit mill.vat -> farm.north    120 L
-      total                              5,940 L
-    """))
-}
-
-test "each snapshot has its own lines, which don't widen the rows" with scenarios {
-  input = """
-    {three_tanks}
-    send mill.vat farm.north 120
-    snapshot farm
-    wait 2
-    crash farm
-    crash mill
-    snapshot bottler
-    wait 5
-    """
-  with_tool(() => expect_output(input, """
-    == At the end, tick 7: 0 of 2 snapshots complete
-    snapshot farm-1: INCOMPLETE, no part from mill, bottler
-      mill (down) has finished, but its part has not reached farm (down)
-      bottler has finished, but its part has not reached farm (down)
-      farm.north                         5,000 L
-      in transit mill.vat -> farm.north    120 L
-    snapshot bottler-1: INCOMPLETE, no part from mill, farm, bottler
-      mill (down) has not recorded
-      farm (down) has not recorded
-      bottler awaits a marker from mill (down) and from farm (down)
-    """))
-}
-
-test "a part that came early and is only held hasn't reached the starter" with scenarios {
-  input = """
-    {three_tanks}
-    lose transfer mill farm
-    snapshot farm
-    wait 1
-    send mill.vat farm.north 120
-    wait 4
-    """
-  with_tool(() => {
-    expect run_command("--trace", input: input).stdout
-      .contains("farm gets #3 part of farm-1 from mill: early, held")
-    expect_output(input, """
-      == At the end, tick 5: 0 of 1 snapshot complete
-      snapshot farm-1: INCOMPLETE, no part from mill
-        mill has finished, but its part has not reached farm
-        farm.north    5,000 L
-        bottler.line     40 L
-      """)
-  })
-}
-
-test "a site that crashed by chance is marked as down until it restarts" with scenarios {
-  input = "crashes 100% for 2\nsnapshot bottler\nwait 1\nshow\nwait 1"
-  with_tool(() => expect_output(input, """
-    == At tick 1: 0 of 1 snapshot complete
-    snapshot bottler-1: INCOMPLETE, no part from mill, farm, bottler
-      mill has not recorded
-      farm has not recorded
-      bottler (down) awaits a marker from mill and from farm
-    == At the end, tick 2: 0 of 1 snapshot complete
-    snapshot bottler-1: INCOMPLETE, no part from mill, farm, bottler
-      mill has not recorded
-      farm has not recorded
-      bottler awaits a marker from mill and from farm
-    """))
 }
 
 test "a refused command is reported, and the run goes on" with scenarios {
@@ -267,19 +41,6 @@ test "a refused command is reported, and the run goes on" with scenarios {
       mill awaits a marker from farm (down)
       farm (down) has not recorded
       bottler awaits a marker from farm (down)
-    """))
-}
-
-test "the largest stock is counted exactly, and a site needs no tanks" with scenarios {
-  all = Int.max_value()
-  input = "tank mill.a {all}\ntank farm.b 0\nsend mill.a farm.b {all}\nsnapshot farm\nwait 3"
-  with_tool(() => expect_output(input, """
-    == At the end, tick 3: 1 of 1 snapshot complete
-    snapshot farm-1: complete
-      mill.a                                               0 L
-      farm.b                                               0 L
-      in transit mill.a -> farm.b  9,223,372,036,854,775,807 L
-      total                        9,223,372,036,854,775,807 L
     """))
 }
 
@@ -1212,52 +973,4 @@ test "plans befall successive packets, and get them through any loss" with scena
     == At the end, tick 3: 0 of 0 snapshots complete
     """
   with_tool(() => expect_output(input, expected, options: "--trace"))
-}
-
-test "snapshots that an outage held up list all their oil in transit, and no more" with scenarios {
-  input = """
-    tank mill.press 900
-    tank farm.north 0
-    crash bottler
-    cut mill farm
-    send mill.press farm.north 1
-    send mill.press farm.north 2
-    snapshot farm
-    wait 1
-    send mill.press farm.north 3
-    snapshot farm
-    wait 1
-    mend mill farm
-    wait 30
-    show
-    send mill.press farm.north 4
-    restart bottler
-    wait 30
-    """
-  with_tool(() => expect_output(input, """
-    == At tick 32: 0 of 2 snapshots complete
-    snapshot farm-1: INCOMPLETE, no part from mill, farm, bottler
-      mill awaits a marker from bottler (down)
-      farm awaits a marker from bottler (down)
-      bottler (down) has not recorded
-    snapshot farm-2: INCOMPLETE, no part from mill, farm, bottler
-      mill awaits a marker from bottler (down)
-      farm awaits a marker from bottler (down)
-      bottler (down) has not recorded
-    == At the end, tick 62: 2 of 2 snapshots complete
-    snapshot farm-1: complete
-      mill.press                           894 L
-      farm.north                             0 L
-      in transit mill.press -> farm.north    1 L
-      in transit mill.press -> farm.north    2 L
-      in transit mill.press -> farm.north    3 L
-      total                                900 L
-    snapshot farm-2: complete
-      mill.press                           894 L
-      farm.north                             0 L
-      in transit mill.press -> farm.north    1 L
-      in transit mill.press -> farm.north    2 L
-      in transit mill.press -> farm.north    3 L
-      total                                900 L
-    """))
 }
