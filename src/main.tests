@@ -4,7 +4,7 @@ import server/scenarios { CommandResult, run_command }
 import ./helpers { LineEnd, add_line, random_script }
 
 pub const late_marker: [u8] = embed "../examples/late-marker.oil"
-const storm: [u8] = embed "../examples/storm.oil"
+pub const storm: [u8] = embed "../examples/storm.oil"
 pub const three_tanks = "tank mill.vat 900\ntank farm.north 5000\ntank bottler.line 40"
 
 pub fn with_tool(scene: fn()) {
@@ -129,130 +129,12 @@ test "a damaged script is played or found wrong, and never crashes the tool" (
   })
 }
 
-test "a trace shows each packet, save and crash" with scenarios {
-  input = """
-    tank mill.a 9
-    tank farm.b 0
-    lose transfer mill farm
-    repeat transfer mill farm
-    send mill.a farm.b 4
-    wait 1
-    crash mill
-    restart mill
-    crash farm before saving
-    wait 11
-    restart farm
-    wait 12
-    """
-  expected = """
-    [0] mill draws 4 L (mill.a -> farm.b)
-    [0] mill sends #1 4 L (mill.a -> farm.b) to farm: lost
-    [1] mill crashes
-    [1] mill restarts with what it saved
-    [1] mill sends #1 4 L (mill.a -> farm.b) to farm: repeated, takes 1 and 1
-    [2] farm gets #1 4 L (mill.a -> farm.b) from mill
-    [2] farm gets #1 4 L (mill.a -> farm.b) from mill: nothing new
-    [2] farm crashes before saving
-    [11] mill sends #1 4 L (mill.a -> farm.b) to farm: takes 1
-    [12] farm is down, and misses #1 4 L (mill.a -> farm.b) from mill
-    [12] farm restarts with what it saved
-    [21] mill sends #1 4 L (mill.a -> farm.b) to farm: takes 1
-    [22] farm gets #1 4 L (mill.a -> farm.b) from mill
-    [22] farm saves 4 L (mill.a -> farm.b) from mill
-    [22] farm sends ack 1 to mill: takes 1
-    [23] mill gets ack 1 from farm
-    == At the end, tick 24: 0 of 0 snapshots complete
-    """
-  with_tool(() => expect_output(input, expected, options: "--trace"))
-}
-
-test "a trace shows what overtook what, and tracing doesn't change the run" with scenarios {
-  with_tool(() => {
-    lines = run_command("--trace", input: late_marker).stdout
-    expect lines.contains("[1] mill records its tanks for farm-1\n")
-    expect lines.contains("[2] farm gets #2 marker farm-1 from mill: early, held\n")
-    expect lines.contains("[2] farm gets #2 15 L (bottler.line -> farm.north) from bottler: early")
-    expect run_command("--trace", input: storm).stdout
-      .ends_with(run_command("", input: storm).stdout)
-  })
-}
-
-test "a trace says truly when each copy of a repeated packet will come" with scenarios {
-  input = "seed {each(0..5)}\ndelays 1..50\nrepeat marker mill farm\nsnapshot mill\nwait 50"
-  with_tool(() => {
-    trace = run_command("--trace", input: input).stdout
-    line = trace.lines().first_where(line => line.contains("repeated")) else panic("it's planned")
-    [.., "takes", first, "and", second] = line.words().list() else panic("it has two delays")
-    arrivals = trace.lines().filter(event => event.contains("farm gets #1 marker mill-1 from mill"))
-    expect arrivals.map(event => "{event.cut(' ').0}").sorted()
-      == ["[{first}]", "[{second}]"].sorted()
-  })
-}
-
-test "entries are traced, and refused at a site that's down or a tank that's short" with scenarios {
-  input = """
-    {three_tanks}
-    press mill.vat 1200
-    crash mill
-    press mill.vat 5
-    waste mill.vat 9999
-    wait 4
-    restart mill
-    waste mill.vat 2101
-    waste mill.vat 2100
-    bottle bottler.line 41
-    bottle bottler.line 40
-    bottle bottler.line 0
-    """
-  expected = """
-    [0] mill presses 1,200 L (mill.vat)
-    [0] mill crashes
-    line 6 is refused: the mill is down
-    line 7 is refused: the mill is down
-    [4] mill restarts with what it saved
-    line 10 is refused: mill.vat holds only 2,100 L
-    [4] mill wastes 2,100 L (mill.vat)
-    line 12 is refused: bottler.line holds only 40 L
-    [4] bottler bottles 40 L (bottler.line)
-    [4] bottler bottles 0 L (bottler.line)
-    == At the end, tick 4: 0 of 0 snapshots complete
-    """
-  with_tool(() => expect_output(input, expected, options: "--trace"))
-}
-
 test "a script that bottles at the farm plays nothing" with scenarios {
   input = "{three_tanks}\npress mill.vat 10\nshow\nbottle farm.north 10\n"
   with_tool(() => {
     expect run_command("", input: input)
       == wrong_input(`line 6: expected a tank at the bottler, but found "farm.north"`)
   })
-}
-
-test "undos are traced, and set off no crash" with scenarios {
-  input = """
-    {three_tanks}
-    crash farm before sending
-    wait 4
-    press mill.vat 1200
-    bottle bottler.line 30
-    waste farm.north 1500
-    undo farm.north
-    undo mill.vat
-    wait 2
-    undo bottler.line
-    wait 2
-    """
-  expected = """
-    [4] mill presses 1,200 L (mill.vat)
-    [4] bottler bottles 30 L (bottler.line)
-    [4] farm wastes 1,500 L (farm.north)
-    [4] farm undoes waste of 1,500 L (farm.north)
-    [4] mill undoes press of 1,200 L (mill.vat)
-    [6] bottler undoes bottle of 30 L (bottler.line)
-    line 4 planned a fault that never happened
-    == At the end, tick 8: 0 of 0 snapshots complete
-    """
-  with_tool(() => expect_output(input, expected, options: "--trace"))
 }
 
 test "a script that undoes at an unknown tank plays nothing" with scenarios {
@@ -268,99 +150,4 @@ test "a pressing that's undone still counts toward the limit" with scenarios {
   with_tool(() => {
     expect run_command("", input: input) == wrong_input("line 4: {reason}")
   })
-}
-
-test "a planned fault that never happened is listed" with scenarios {
-  input = """
-    tank mill.a 9
-    lose part farm mill
-    snapshot farm
-    wait 5
-    """
-  with_tool(() => expect_output(input, """
-    line 2 planned a fault that never happened
-    == At the end, tick 5: 1 of 1 snapshot complete
-    snapshot farm-1: complete
-      mill.a  9 L
-      total   9 L
-    """))
-}
-
-test "plans that still wait are listed in order, at the end alone, unless they were refused"
-    with scenarios {
-  input = """
-    tank mill.a 9
-    tank farm.b 0
-    repeat ack bottler mill
-    crash bottler before saving
-    lose transfer mill farm
-    delay transfer mill farm 50
-    lose transfer mill farm
-    crash bottler before saving
-    crash bottler before sending
-    send mill.a farm.b 4
-    wait 12
-    show
-    crash bottler
-    crash bottler before sending
-    """
-  with_tool(() => expect_output(input, """
-    == At tick 12: 0 of 0 snapshots complete
-    line 14 is refused: the bottler is down
-    line 3 planned a fault that never happened
-    line 4 planned a fault that never happened
-    line 7 planned a fault that never happened
-    line 9 planned a fault that never happened
-    == At the end, tick 12: 0 of 0 snapshots complete
-    """))
-}
-
-test "a cut keeps a plan waiting, and a crash that has happened can be planned again"
-    with scenarios {
-  input = """
-    tank mill.a 9
-    tank farm.b 9
-    crash farm before sending
-    crash farm before sending
-    cut mill farm
-    lose transfer mill farm
-    send mill.a farm.b 1
-    send farm.b mill.a 4
-    wait 3
-    restart farm
-    crash farm before sending
-    """
-  with_tool(() => expect_output(input, """
-    line 6 planned a fault that never happened
-    line 11 planned a fault that never happened
-    == At the end, tick 3: 0 of 0 snapshots complete
-    """))
-}
-
-test "plans befall successive packets, and get them through any loss" with scenarios {
-  input = """
-    tank mill.a 9
-    tank farm.b 0
-    loss 100%
-    delay transfer mill farm 2
-    repeat transfer mill farm
-    send mill.a farm.b 1
-    send mill.a farm.b 2
-    wait 3
-    """
-  expected = """
-    [0] mill draws 1 L (mill.a -> farm.b)
-    [0] mill draws 2 L (mill.a -> farm.b)
-    [0] mill sends #1 1 L (mill.a -> farm.b) to farm: takes 2
-    [0] mill sends #2 2 L (mill.a -> farm.b) to farm: repeated, takes 1 and 1
-    [1] farm gets #2 2 L (mill.a -> farm.b) from mill: early, held
-    [1] farm gets #2 2 L (mill.a -> farm.b) from mill: nothing new
-    [1] farm sends ack 0 to mill: lost
-    [2] farm gets #1 1 L (mill.a -> farm.b) from mill
-    [2] farm saves 1 L (mill.a -> farm.b) from mill
-    [2] farm saves 2 L (mill.a -> farm.b) from mill
-    [2] farm sends ack 2 to mill: lost
-    == At the end, tick 3: 0 of 0 snapshots complete
-    """
-  with_tool(() => expect_output(input, expected, options: "--trace"))
 }
