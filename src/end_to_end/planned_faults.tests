@@ -30,6 +30,31 @@ test "plans befall successive packets, and get them through any loss" with scena
   with_tool(() => expect_output(input, expected, options: "--trace"))
 }
 
+test "a plan takes the place of its packet's luck, but not its resent copy's" with scenarios {
+  input = """
+    tank mill.a 9
+    tank farm.b 0
+    delays 3
+    repeats 100%
+    lose transfer mill farm
+    send mill.a farm.b 4
+    wait 20
+    """
+  expected = """
+    [0] mill draws 4 L (mill.a -> farm.b)
+    [0] mill sends #1 4 L (mill.a -> farm.b) to farm: lost
+    [14] mill sends #1 4 L (mill.a -> farm.b) to farm: repeated, takes 3 and 3
+    [17] farm gets #1 4 L (mill.a -> farm.b) from mill
+    [17] farm gets #1 4 L (mill.a -> farm.b) from mill: nothing new
+    [17] farm saves 4 L (mill.a -> farm.b) from mill
+    [17] farm sends ack 1 to mill: repeated, takes 3 and 3
+    [20] mill gets ack 1 from farm
+    [20] mill gets ack 1 from farm: nothing new
+    == At the end, tick 20: 0 of 0 snapshots complete
+    """
+  with_tool(() => expect_output(input, expected, options: "--trace"))
+}
+
 test "a planned fault that never happened is listed" with scenarios {
   input = """
     tank mill.a 9

@@ -1,6 +1,6 @@
 // The figures of a snapshot: the oil in each tank and in transit, and their total.
 import server/scenarios
-import /src/main { expect_output, late_marker, with_tool }
+import /src/main { expect_output, late_marker, three_tanks, with_tool }
 
 test "oil is on the right side of an early marker and of a late one" with scenarios {
   with_tool(() => expect_output(late_marker, """
@@ -54,6 +54,28 @@ test "each figure stands beside its own tank, and each transfer beside its route
       in transit mill.press -> farm.north      120 L
       in transit mill.spare -> farm.south        7 L
       in transit bottler.line -> farm.north     15 L
+    """))
+}
+
+test "oil in transit is listed by its sender, even a transfer of 0 liters" with scenarios {
+  input = """
+    {three_tanks}
+    send bottler.line farm.north 15
+    send mill.vat farm.north 120
+    send mill.vat farm.north 0
+    snapshot farm
+    wait 3
+    """
+  with_tool(() => expect_output(input, """
+    == At the end, tick 3: 1 of 1 snapshot complete
+    snapshot farm-1: complete
+      mill.vat                                 780 L
+      farm.north                             5,000 L
+      bottler.line                              25 L
+      in transit mill.vat -> farm.north        120 L
+      in transit mill.vat -> farm.north          0 L
+      in transit bottler.line -> farm.north     15 L
+      total                                  5,940 L
     """))
 }
 

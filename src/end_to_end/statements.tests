@@ -242,6 +242,42 @@ test "a statement leaves out an entry that was undone before it was counted" wit
     """))
 }
 
+test "a statement runs backward over an undo only if neither end counts its entry" with scenarios {
+  input = """
+    tank farm.b 50
+    waste farm.b 5
+    snapshot farm
+    waste farm.b 20
+    undo farm.b
+    snapshot farm
+    undo farm.b
+    snapshot farm
+    wait 3
+    reconcile farm-02 farm-001
+    reconcile farm-3 farm-2
+    reconcile farm-1 farm-99999999999999999999
+    """
+  with_tool(() => expect_output(input, """
+    == From farm-2 to farm-1
+      total of farm-2  45 L
+      total of farm-1  45 L
+    line 11 is refused: the farm recorded farm-3 after farm-2
+    line 12 is refused: there's no snapshot called farm-99999999999999999999
+    == At the end, tick 3: 3 of 3 snapshots complete
+    snapshot farm-1: complete
+      farm.b  45 L
+      total   45 L
+      books: 50 L opening + 0 L pressed - 0 L bottled - 5 L wasted
+    snapshot farm-2: complete
+      farm.b  45 L
+      total   45 L
+      books: 50 L opening + 0 L pressed - 0 L bottled - 5 L wasted
+    snapshot farm-3: complete
+      farm.b  50 L
+      total   50 L
+    """))
+}
+
 test "an undo leaves an earlier count alone, and the next statement nets it" with scenarios {
   input = """
     {three_tanks}

@@ -62,6 +62,35 @@ test "a trace says truly when each copy of a repeated packet will come" with sce
   })
 }
 
+test "crashing a site that's down by chance only cancels its restart" with scenarios {
+  input = """
+    tank mill.a 9
+    tank farm.b 0
+    crashes 100% for 3
+    send mill.a farm.b 4
+    wait 4
+    crash mill
+    crashes 0% for 1
+    wait 10
+    restart mill
+    wait 2
+    """
+  expected = """
+    [0] mill draws 4 L (mill.a -> farm.b)
+    [0] mill crashes before sending
+    [3] mill restarts with what it saved
+    [3] mill crashes before sending
+    [14] mill restarts with what it saved
+    [14] mill sends #1 4 L (mill.a -> farm.b) to farm: takes 1
+    [15] farm gets #1 4 L (mill.a -> farm.b) from mill
+    [15] farm saves 4 L (mill.a -> farm.b) from mill
+    [15] farm sends ack 1 to mill: takes 1
+    [16] mill gets ack 1 from farm
+    == At the end, tick 16: 0 of 0 snapshots complete
+    """
+  with_tool(() => expect_output(input, expected, options: "--trace"))
+}
+
 test "entries are traced, and refused at a site that's down or a tank that's short" with scenarios {
   input = """
     {three_tanks}

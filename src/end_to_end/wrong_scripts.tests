@@ -13,6 +13,21 @@ test "a script that can't be read plays nothing" with scenarios {
   })
 }
 
+test "a script with an unknown command plays nothing" with scenarios {
+  input = "{three_tanks}\nshow\npour mill.vat 5\n"
+  with_tool(() => {
+    expect run_command("", input: input)
+      == wrong_input(`line 5: expected a command such as send, snapshot or wait, but found "pour"`)
+  })
+}
+
+test "a script with a tank line of the wrong form plays nothing" with scenarios {
+  input = "tank mill.vat 900\ntank farm.north\nshow\n"
+  with_tool(() => {
+    expect run_command("", input: input) == wrong_input("line 2: expected tank SITE.NAME LITERS")
+  })
+}
+
 test "a script that bottles at the farm plays nothing" with scenarios {
   input = "{three_tanks}\npress mill.vat 10\nshow\nbottle farm.north 10\n"
   with_tool(() => {
