@@ -18,7 +18,7 @@ data Count {
   parts: Set<Text> = Set(),            // the sites whose parts its starter has
 }
 
-type Books {
+type Bookkeeper {
   script: List<Text>,
   shipments: Map<Int, Shipment> = Map(),  // by liters, which is also the line in the script
   bookings: List<Booking> = [],
@@ -28,19 +28,19 @@ type Books {
 
 // The lines that a `random_script` should print without --trace, with single spaces.
 pub fn expected_lines(script: Str, trace: Str) -> List<Text> {
-  var books = Books { script: script.lines().map(line => "{line}") }, lines = List<Text>()
+  var bookkeeper = Bookkeeper { script: script.lines().map(line => "{line}") }, lines = List<Text>()
   var requests = List
-    .filled_by(books.script.size, at => at)
-    .filter(at => books.script[at].starts_with("reconcile"))
+    .filled_by(bookkeeper.script.size, at => at)
+    .filter(at => bookkeeper.script[at].starts_with("reconcile"))
   for time, line in trace.lines() {
     // The trace says only when the next `reconcile` was reached, and not what it should print.
     if requests.first() is some(at)
         and (line.starts_with("== From") or line.starts_with("line {at + 1} ")) {
-      lines += books.statement(requests.remove(0) + 1)
+      lines += bookkeeper.statement(requests.remove(0) + 1)
       continue
     }
 
-    if line.starts_with("[") { books.enter(time, line.words().list()[1..]) }
+    if line.starts_with("[") { bookkeeper.enter(time, line.words().list()[1..]) }
     if line.contains(" is refused: ") { lines.push(line) }
     if line.starts_with("== At the end") {
       for number in planner.unmet_lines(script, trace) {
@@ -48,14 +48,14 @@ pub fn expected_lines(script: Str, trace: Str) -> List<Text> {
       }
     }
 
-    if line.starts_with("== ") { lines += books.report(line.cut(':').0) }
+    if line.starts_with("== ") { lines += bookkeeper.report(line.cut(':').0) }
   }
 
   expect requests.is_empty()
   lines
 }
 
-fn Books.enter(edit self, time: Int, words: [Str]) {
+fn Bookkeeper.enter(edit self, time: Int, words: [Str]) {
   match words {
     [site, "draws" | "saves", amount, "L", from, "->", to, ..] => {
       liters = amount.to_int() else panic("a script has under 1,000 lines")
@@ -93,14 +93,14 @@ fn Books.enter(edit self, time: Int, words: [Str]) {
   }
 }
 
-fn Books.book(edit self, time: Int, site: Str, kind: Str, tank: Str, amount: Str) {
+fn Bookkeeper.book(edit self, time: Int, site: Str, kind: Str, tank: Str, amount: Str) {
   change = amount.to_int() else panic("an entry is of under 1,000 liters")
   if change != 0 {
     @bookings.push(Booking { site, kind, tank: tank[1..tank.size - 1], change, time })
   }
 }
 
-fn Books.undo(edit self, time: Int, site: Str, kind: Str, tank: Str, amount: Str) {
+fn Bookkeeper.undo(edit self, time: Int, site: Str, kind: Str, tank: Str, amount: Str) {
   position =
     @bookings.find_last_where(booking => "({booking.tank})" == tank and booking.undone is none)
   edit latest = @bookings[position else panic("the tank has no entry to undo")]
@@ -114,26 +114,26 @@ fn Booking.stood_at(self, time: Int) -> Bool {
 }
 
 // Whether a complete snapshot, or the opening stock, counts an entry.
-fn Books.is_counted(self, booking: Booking, name: Str) -> Bool {
+fn Bookkeeper.is_counted(self, booking: Booking, name: Str) -> Bool {
   name != "opening" and booking.stood_at(@counts[name].recorded[booking.site])
 }
 
-fn Books.counted_only_by(self, name: Str, other: Str) -> List<Booking> {
+fn Bookkeeper.counted_only_by(self, name: Str, other: Str) -> List<Booking> {
   @bookings.filter(booking => @is_counted(booking, name) and not @is_counted(booking, other))
 }
 
-fn Books.liters_counted(self, name: Str, kind: Str, tank: Str) -> Int {
+fn Bookkeeper.liters_counted(self, name: Str, kind: Str, tank: Str) -> Int {
   @bookings
     .filter(booking => booking.kind == kind and booking.tank == tank and @is_counted(booking, name))
     .sum(booking => booking.change.abs())
 }
 
-fn Books.total(self, name: Str) -> Int {
+fn Bookkeeper.total(self, name: Str) -> Int {
   opening_stock
     + @bookings.filter(booking => @is_counted(booking, name)).sum(booking => booking.change)
 }
 
-fn Books.explanation(self, name: Str) -> List<Text> {
+fn Bookkeeper.explanation(self, name: Str) -> List<Text> {
   counted = @bookings.filter(booking => @is_counted(booking, name))
   if counted.is_empty() { return [] }
 
@@ -145,7 +145,7 @@ fn Books.explanation(self, name: Str) -> List<Text> {
   ["books: {opening_stock.with_commas()} L opening + {terms.join(" - ")}"]
 }
 
-fn Books.statement(self, line_number: Int) -> List<Text> {
+fn Bookkeeper.statement(self, line_number: Int) -> List<Text> {
   [_, first, second] = @script[line_number - 1].words().list() else panic("it names two")
   if @objection(first, second) is some(reason) {
     return ["line {line_number} is refused: {reason}"]
@@ -171,7 +171,7 @@ fn Books.statement(self, line_number: Int) -> List<Text> {
   ["== From {first} to {second}"] + rows.map(row_text)
 }
 
-fn Books.objection(self, first: Str, second: Str) -> Text? {
+fn Bookkeeper.objection(self, first: Str, second: Str) -> Text? {
   for name in [first, second] {
     if name == "opening" { continue }
     count = @counts.get(name) else return "there's no snapshot called {name}"
@@ -193,7 +193,7 @@ fn Count.awaited_by(self, site: Str) -> List<Text> {
   sites.filter(sender => sender != site and not @markers.has((site, sender)))
 }
 
-fn Books.report(self, heading: Str) -> List<Text> {
+fn Bookkeeper.report(self, heading: Str) -> List<Text> {
   complete = @counts.count((_, count) => count.parts.size == 3)
   started = @counts.size.with_noun("snapshot", "snapshots")
   var lines: List<Text> = ["{heading}: {complete} of {started} complete"]
@@ -220,7 +220,7 @@ fn Books.report(self, heading: Str) -> List<Text> {
   lines
 }
 
-fn Books.reason(self, count: Count, site: Str, starter: Str) -> Text {
+fn Bookkeeper.reason(self, count: Count, site: Str, starter: Str) -> Text {
   reason = match count.awaited_by(site) {
     _ if not count.recorded.has(site) => "{site} has not recorded"
     [only] => "{site} awaits a marker from {only}"
@@ -231,7 +231,7 @@ fn Books.reason(self, count: Count, site: Str, starter: Str) -> Text {
   reason.words().map(word => if @down.has(word) { "{word} (down)" } else { "{word}" }).join(" ")
 }
 
-fn Books.rows(self, count: Count) -> List<(Text, Int)> {
+fn Bookkeeper.rows(self, count: Count) -> List<(Text, Int)> {
   var in_tanks = List<(Text, Int)>(), in_transit = List<(Text, Int)>()
   for site in sites.filter(site => count.parts.has(site)) {
     time = count.recorded[site]
@@ -255,7 +255,7 @@ fn Books.rows(self, count: Count) -> List<(Text, Int)> {
 fn Shipment.had_arrived(self, time: Int) -> Bool { @arrived is some(arrival) and arrival < time }
 
 // How much a tank had risen by this time.
-fn Books.change(self, tank: Str, time: Int) -> Int {
+fn Bookkeeper.change(self, tank: Str, time: Int) -> Int {
   var change = 0
   for liters, oil in @shipments {
     if oil.source == tank and oil.left < time { change -= liters }

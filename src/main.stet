@@ -6,7 +6,7 @@ import io
 import system
 import ./cluster { Cluster }
 import ./report
-import ./script { Script }
+import ./script { BadLine, Script }
 import ./simulation { Event, Simulation }
 import ./statement { Period }
 import ./timeline
@@ -28,19 +28,19 @@ fn read_script(file: cli.File?) -> Script {
 }
 
 // It may only print, so no clock or outside luck can keep a run from being replayed.
-fn play(plan: Script, seed: Int, is_tracing: Bool) uses Console {
-  cluster = Cluster.new(plan.opening(:mill), plan.opening(:farm), plan.opening(:bottler))
+fn play(script: Script, seed: Int, is_tracing: Bool) uses Console {
+  cluster = Cluster.new(script.opening(:mill), script.opening(:farm), script.opening(:bottler))
   var firm = Simulation.new(cluster, seed)
-  for step in plan.steps {
+  for step in script.steps {
     match step.action {
-      :show => print_snapshots(plan, firm, "At tick {firm.now}")
-      :reconcile(period) => print_statement(plan, firm, period) catch objection {
+      :show => print_snapshots(script, firm, "At tick {firm.now}")
+      :reconcile(period) => print_statement(script, firm, period) catch objection {
         print_refusal(step.line_number, report.objection_text(period, objection))
       }
       :command(command) => firm.run(command, (tick, event) => {
-        if is_tracing { print_event(plan, tick, event) }
+        if is_tracing { print_event(script, tick, event) }
       }) catch refusal {
-        print_refusal(step.line_number, report.refusal_text(plan, refusal))
+        print_refusal(step.line_number, report.refusal_text(script, refusal))
       }
     }
   }
@@ -49,37 +49,37 @@ fn play(plan: Script, seed: Int, is_tracing: Bool) uses Console {
     Console.print("line {line_number} planned a fault that never happened")
   }
 
-  print_snapshots(plan, firm, "At the end, tick {firm.now}")
+  print_snapshots(script, firm, "At the end, tick {firm.now}")
 }
 
 fn print_refusal(line_number: Size, reason: Str) {
   Console.print("line {line_number} is refused: {reason}")
 }
 
-fn print_statement(plan: Script, firm: Simulation, period: Period) {
+fn print_statement(script: Script, firm: Simulation, period: Period) {
   figures = statement.reconcile(firm.cluster, period)
-  Console.print(report.statement_text(plan, period, figures).trim_end())
+  Console.print(report.statement_text(script, period, figures).trim_end())
 }
 
-fn print_event(plan: Script, tick: Int, event: Event) {
-  Console.print("[{tick}] {timeline.event_text(plan, event)}")
+fn print_event(script: Script, tick: Int, event: Event) {
+  Console.print("[{tick}] {timeline.event_text(script, event)}")
 }
 
-fn print_snapshots(plan: Script, firm: Simulation, when: Str) {
+fn print_snapshots(script: Script, firm: Simulation, when: Str) {
   snapshots = firm.snapshots()
   complete = snapshots.count(snapshot => snapshot.total() is not none)
   started = snapshots.size.with_noun("snapshot", "snapshots")
   Console.print("== {when}: {complete.with_commas()} of {started} complete")
   for snapshot in snapshots {
-    Console.print(report.snapshot_text(plan, firm, snapshot).trim_end())
+    Console.print(report.snapshot_text(script, firm, snapshot).trim_end())
   }
 }
 
 fn main() -> u8 {
   options = cli.read<Options>("oilsnap") catch e { return cli.report(e) }
-  plan = read_script(options.script) catch e {
+  script = read_script(options.script) catch e {
     message = match e {
-      script.BadLine(line) => "line {line.number}: {line.reason}"
+      BadLine(line) => "line {line.number}: {line.reason}"
       NotText(_) => "the script isn't UTF-8 text"
       io.Error(reason) => "{reason}"
     }
@@ -87,6 +87,6 @@ fn main() -> u8 {
     return io.report(2, "oilsnap: {system.unquoted_line(message)}")
   }
 
-  play(plan, options.seed else plan.seed else 0, options.trace)
+  play(script, options.seed else script.seed else 0, options.trace)
   0
 }

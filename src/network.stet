@@ -21,7 +21,7 @@ pub data Traffic { kind: Kind, from: Site, to: Site }
 pub type Change =
   | loss(Percent)
   | repeats(Percent)
-  | delay(Span)
+  | delays(Span)
   | cut(Site, Site)  // loses all that either sends the other
   | mend(Site, Site)
   | plan(Traffic, Mishap, line_number: Size)  // befalls the next such packet, in place of its luck
@@ -31,7 +31,7 @@ pub data Plan { mishap: Mishap, line_number: Size }
 pub type Network {
   loss: Percent = 0,
   repeats: Percent = 0,
-  delay: Span = Span { shortest: 1, longest: 1 },
+  delays: Span = Span { shortest: 1, longest: 1 },
   cut: Set<(Site, Site)> = Set(),
   planned: Map<Traffic, Deque<Plan>> = Map(),  // each stays until it befalls a packet
 }
@@ -59,7 +59,7 @@ pub fn Network.apply(edit self, change: Change) {
   match change {
     :loss(chance) => @loss = chance
     :repeats(chance) => @repeats = chance
-    :delay(span) => @delay = span
+    :delays(span) => @delays = span
     :cut(a, b) => @cut.extend([(a, b), (b, a)])
     :mend(a, b) => @cut.retain(ends => ends != (a, b) and ends != (b, a))
     :plan(traffic, mishap, line_number) =>
@@ -78,7 +78,7 @@ pub fn Network.waiting_lines(self) -> List<Size> {
 }
 
 // How long a node should wait for an acknowledgment: the slowest round trip, and a margin.
-pub fn Network.patience(self) -> Size { 2 * @delay.longest + 8 }
+pub fn Network.patience(self) -> Size { 2 * @delays.longest + 8 }
 
 pub type Fate = lost | once(Ticks) | twice(Ticks, Ticks)
 
@@ -105,9 +105,9 @@ pub fn Network.fate(edit self, packet: Packet, edit rng: random.Rng) -> Fate {
   if @cut.has((packet.from, packet.to)) { return :lost }
 
   match @next_planned(packet) else @draw_mishap(edit rng) {
-    none => :once(@delay.draw(edit rng))
+    none => :once(@delays.draw(edit rng))
     some(:lose) => :lost
-    some(:repeat) => :twice(@delay.draw(edit rng), @delay.draw(edit rng))
+    some(:repeat) => :twice(@delays.draw(edit rng), @delays.draw(edit rng))
     some(:delay(ticks)) => :once(ticks)
   }
 }

@@ -8,7 +8,7 @@ test "losses, repeats and delays come about as often as they're set to" {
   var network = Network.new(), rng = random.new(1)
   network.apply(:loss(30))
   network.apply(:repeats(50))
-  network.apply(:delay(Span { shortest: 2, longest: 4 }))
+  network.apply(:delays(Span { shortest: 2, longest: 4 }))
 
   fates = List.filled_by(10_000, _ => network.fate(ack(:mill, :farm), edit rng))
   expect 2800 < fates.count(fate => fate is :lost) < 3200
@@ -73,7 +73,7 @@ test "a plan picks out just its kind of packet, going just its way" {
 test "a plan waits out a cut, and then takes the place of luck" {
   var network = Network.new(), rng = random.new(1)
   network.apply(:loss(100))
-  network.apply(:delay(Span { shortest: 20, longest: 30 }))
+  network.apply(:delays(Span { shortest: 20, longest: 30 }))
   network.apply(:cut(:mill, :farm))
   network.apply(:plan(Traffic { kind: :ack, from: :mill, to: :farm }, :delay(7), 1))
   expect network.fate(ack(:mill, :farm), edit rng) == :lost
@@ -96,7 +96,7 @@ test "mending one link leaves another cut" {
 test "each copy of a repeated packet takes its own time" {
   var network = Network.new(), rng = random.new(1)
   network.apply(:repeats(100))
-  network.apply(:delay(Span { shortest: 2, longest: 3 }))
+  network.apply(:delays(Span { shortest: 2, longest: 3 }))
   fates = List.filled_by(1000, _ => network.fate(ack(:mill, :farm), edit rng))
   expect Set.of(fates) == Set.of([Fate.twice(2, 2), :twice(2, 3), :twice(3, 2), :twice(3, 3)])
 }

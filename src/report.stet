@@ -51,7 +51,7 @@ fn books_text(script: Script, snapshot: Snapshot) -> Text {
   wasted = snapshot.booked(:waste)
   if pressed == 0 and bottled == 0 and wasted == 0 { return "" }
 
-  "  books: {liters_text(script.stock)} opening + {liters_text(pressed)} pressed"
+  "  books: {liters_text(script.opening_stock)} opening + {liters_text(pressed)} pressed"
     + " - {liters_text(bottled)} bottled - {liters_text(wasted)} wasted\n"
 }
 

@@ -12,7 +12,7 @@ pub data Step { line_number: Size, action: Action }
 
 pub type Script {
   pub readonly seed: Int? = none,
-  pub readonly stock: Liters = 0,  // the opening stock
+  pub readonly opening_stock: Liters = 0,
   pub readonly steps: List<Step> = [],
   tanks: Map<Text, Tank> = Map(),
   names: [List<Text>; 3] = [[], [], []],
@@ -67,7 +67,7 @@ fn Script.read_line(edit self, line_number: Size, words: [Str]) {
 // Oil comes from nowhere else, so if the opening stock and all that's pressed fit in an Int, so
 // does every tank, sum and total.
 fn Script.add_pressing(edit self, liters: Liters) {
-  if liters > Int.max_value() - @stock - @pressed {
+  if liters > Int.max_value() - @opening_stock - @pressed {
     fail Mistake {
       reason: "the opening stock and the oil pressed come to more than {Int.max_value()} liters",
     }
@@ -87,7 +87,7 @@ fn Script.add_tank(edit self, name: Str, liters: Liters) {
     fail Mistake { reason: "there's already a tank called {name}" }
   }
 
-  @stock = @stock.checked_add(liters)
+  @opening_stock = @opening_stock.checked_add(liters)
     else fail Mistake { reason: "the tanks hold more than {Int.max_value()} liters in all" }
 
   @tanks[name] = Tank { site, index: @names[Int(site)].size }
@@ -121,7 +121,7 @@ fn parse_change(line_number: Size, words: [Str]) -> Change {
   match words {
     ["loss", chance] => :loss(parse_percent(chance))
     ["repeats", chance] => :repeats(parse_percent(chance))
-    ["delays", span] => :delay(parse_span(span))
+    ["delays", span] => :delays(parse_span(span))
     ["cut", a, b] => :cut(parse_site(a), parse_other_site(b, than: a))
     ["mend", a, b] => :mend(parse_site(a), parse_other_site(b, than: a))
     ["lose", kind, from, to] => parse_plan(line_number, kind, from, to, :lose)

@@ -64,8 +64,8 @@ test "each command" {
   expect command("wait 1000000") == :wait(1_000_000)
   expect command("loss 100%") == :network(:loss(100))
   expect command("repeats 0%") == :network(:repeats(0))
-  expect command("delays 2..9") == :network(:delay(span))
-  expect command("delays 3") == :network(:delay(Span { shortest: 3, longest: 3 }))
+  expect command("delays 2..9") == :network(:delays(span))
+  expect command("delays 3") == :network(:delays(Span { shortest: 3, longest: 3 }))
   expect command("cut mill farm") == :network(:cut(:mill, :farm))
   expect command("mend mill farm") == :network(:mend(:mill, :farm))
   expect command("lose marker farm mill") == :network(:plan(markers, :lose, 4))

@@ -172,7 +172,7 @@ const mill_to_farm = Traffic { kind: :transfer, from: :mill, to: :farm }
 test "a lost message is resent after twice the longest delay and 8 ticks more" {
   var firm = small_firm(), ticks = List<Int>()
   _ = firm.play([
-    :network(:delay(Span { shortest: 2, longest: 5 })),
+    :network(:delays(Span { shortest: 2, longest: 5 })),
     :network(:plan(mill_to_farm, :lose, 1)),
     :network(:plan(mill_to_farm, :lose, 1)),
     :wait(7),
@@ -188,7 +188,7 @@ test "a lost message is resent after twice the longest delay and 8 ticks more" {
 test "that time starts again when an earlier message is acknowledged" {
   var firm = small_firm(), ticks = List<Int>()
   _ = firm.play([
-    :network(:delay(Span { shortest: 5, longest: 5 })),
+    :network(:delays(Span { shortest: 5, longest: 5 })),
     :send(oil(:mill, :farm, 1)),
     :wait(1),
     :network(:plan(mill_to_farm, :lose, 1)),
@@ -250,7 +250,7 @@ fn stormy_run(edit firm: Simulation) -> List<Event> {
   var events = firm.play([
     :network(:loss(30)),
     :network(:repeats(30)),
-    :network(:delay(Span { shortest: 1, longest: 12 })),
+    :network(:delays(Span { shortest: 1, longest: 12 })),
     :crashes(Crashes { chance: 5, downtime: Span { shortest: 1, longest: 15 } }),
   ])
   for round in 0..40 {

@@ -6,7 +6,7 @@ import ./helpers { random_script }
 import ./ledger { Ledger }
 import ./link { Message }
 import ./node { Arrival }
-import ./script
+import ./script { parse }
 import ./simulation { Command, CrashPoint, Crashes, Event, Refusal, Simulation }
 import ./snapshot { SnapshotId }
 import ./stock { Liters, Site, Tank, Transfer }
@@ -227,14 +227,14 @@ fn Watcher.check(edit self, site: Site) {
 
 // Plays a random script, and expects all its work to finish. Returns the rare cases that it met.
 fn watch(seed: Int) -> Set<Text> {
-  plan = script.parse(random_script(seed))
-  cluster = Cluster.new(plan.opening(:mill), plan.opening(:farm), plan.opening(:bottler))
+  script = parse(random_script(seed))
+  cluster = Cluster.new(script.opening(:mill), script.opening(:farm), script.opening(:bottler))
   var watcher = Watcher {
     firm: Simulation.new(cluster, seed),
-    sites: Map.of(Site.all, site => (site, Watched { levels: plan.opening(site) })),
+    sites: Map.of(Site.all, site => (site, Watched { levels: script.opening(site) })),
   }
 
-  for step in plan.steps {
+  for step in script.steps {
     if step.action is :command(command) { watcher.run(command) }
   }
 
