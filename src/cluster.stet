@@ -274,7 +274,7 @@ pub fn Cluster.snapshot(self, id: SnapshotId) -> Snapshot {
   claim every from: Site {
     every to: Site {
       if from != to and result.part(from) is some(sender) and result.part(to) is some(receiver) {
-        @cuts_agree(from, sender, to, receiver)
+        @boundaries_agree(from, sender, to, receiver)
       }
     }
   }
@@ -299,7 +299,7 @@ pub fn Cluster.snapshot(self, id: SnapshotId) -> Snapshot {
       if from != to
           and snapshot.part(from) is some(sender)
           and snapshot.part(to) is some(receiver) {
-        @cuts_agree(from, sender, to, receiver)
+        @boundaries_agree(from, sender, to, receiver)
       }
     }
   } by {
@@ -378,10 +378,10 @@ spec fn Cluster.has_finished(self, site: Site, id: SnapshotId, part: Part) -> Bo
 
 // The receiver's tanks hold nothing that was sent after the sender recorded. Of what was sent
 // before, all that they don't hold is listed as in transit, once, and nothing else is.
-spec fn Cluster.cuts_agree(self, from: Site, sender: Part, to: Site, receiver: Part) -> Bool {
+spec fn Cluster.boundaries_agree(self, from: Site, sender: Part, to: Site, receiver: Part) -> Bool {
   log = link_of(@nodes, from, to).sent
-  sent = sender.cuts[slot_for(from, to)].sent
-  cut = receiver.cuts[slot_for(to, from)]
-  cut.received <= sent <= log.size
-    and receiver.in_transit[slot_for(to, from)] == transfers_in(log[cut.received..sent])
+  sent = sender.boundaries[slot_for(from, to)].sent
+  boundary = receiver.boundaries[slot_for(to, from)]
+  boundary.received <= sent <= log.size
+    and receiver.in_transit[slot_for(to, from)] == transfers_in(log[boundary.received..sent])
 }

@@ -8,7 +8,7 @@ part proofs/recordings
 
 import ./books { Books, Entry, Posting, is_well_kept, standing, the_previous_entry_is_next }
 import ./link { Link, Message, transfers_in }
-import ./snapshot { Cut, Part, Progress, Snapshot, SnapshotId }
+import ./snapshot { Boundary, Part, Progress, Snapshot, SnapshotId }
 import ./stock { Liters, Site, Slot, Tank, Transfer, neighbor }
 
 pub type Ledger {
@@ -29,7 +29,7 @@ pub type Ledger {
   // The tanks hold the opening stock, plus what came in, less what went out.
   claim @levels.sum() == @opening.sum() + @books.gain() + @links[0].gain() + @links[1].gain()
 
-  // So did they at each recording, and its cuts agree with the logs.
+  // So did they at each recording, and its boundaries agree with the logs.
   claim every id, part in @recordings { is_true_part(@opening, @links, id, part) }
 
   // The same goes for each tank, counting just the entries and transfers that name it.
@@ -62,7 +62,7 @@ pub type Ledger {
   claim every slot: Slot {
     every message in @links[slot].received {
       if message is :marker(id) {
-        @recordings.get(id) is some(own) and own.cuts[slot].closing is not none
+        @recordings.get(id) is some(own) and own.boundaries[slot].closing is not none
       }
     }
   }
@@ -108,8 +108,8 @@ pub spec fn Ledger.has_shipped_as(self, before: Ledger) -> Bool {
   }
 }
 
-// Whether all that has happened to the earlier recordings is that some of their cuts have closed,
-// and those that this finished have listed their oil in transit.
+// Whether all that has happened to the earlier recordings is that some of their boundaries have
+// closed, and those that this finished have listed their oil in transit.
 pub spec fn Ledger.keeps_recordings_of(self, before: Ledger) -> Bool {
   every id, earlier in before.recordings {
     @recordings.get(id) is some(part)
@@ -117,29 +117,29 @@ pub spec fn Ledger.keeps_recordings_of(self, before: Ledger) -> Bool {
       and part.books == earlier.books
       and (not earlier.is_finished() or part.in_transit == earlier.in_transit)
       and every slot: Slot {
-        cut = earlier.cuts[slot]
-        part.cuts[slot].sent == cut.sent
-          and part.cuts[slot].received == cut.received
-          and (cut.closing is none or part.cuts[slot].closing == cut.closing)
+        boundary = earlier.boundaries[slot]
+        part.boundaries[slot].sent == boundary.sent
+          and part.boundaries[slot].received == boundary.received
+          and (boundary.closing is none or part.boundaries[slot].closing == boundary.closing)
       }
   }
 }
 
 pub spec fn is_true_part(opening: [Liters], links: [Link; 2], id: SnapshotId, part: Part) -> Bool {
-  links[0].bears_out(id, part.cuts[0])
-    and links[1].bears_out(id, part.cuts[1])
+  links[0].bears_out(id, part.boundaries[0])
+    and links[1].bears_out(id, part.boundaries[1])
     and lists_its_transit(links, part)
     and part.levels.sum()
       == opening.sum()
         + part.books.gain()
-        + links[0].gain_at(part.cuts[0])
-        + links[1].gain_at(part.cuts[1])
+        + links[0].gain_at(part.boundaries[0])
+        + links[1].gain_at(part.boundaries[1])
 }
 
 pub spec fn lists_its_transit(links: [Link; 2], part: Part) -> Bool {
   not part.is_finished()
-    or part.in_transit[0] == links[0].transfers_across(part.cuts[0])
-      and part.in_transit[1] == links[1].transfers_across(part.cuts[1])
+    or part.in_transit[0] == links[0].transfers_across(part.boundaries[0])
+      and part.in_transit[1] == links[1].transfers_across(part.boundaries[1])
 }
 
 pub spec fn has_true_levels(site: Site, opening: [Liters], links: [Link; 2], part: Part) -> Bool {
@@ -148,8 +148,8 @@ pub spec fn has_true_levels(site: Site, opening: [Liters], links: [Link; 2], par
     part.levels[index]
       == opening[index]
         + part.books.tank_gain(index)
-        + links[0].tank_gain_at(tank, part.cuts[0])
-        + links[1].tank_gain_at(tank, part.cuts[1])
+        + links[0].tank_gain_at(tank, part.boundaries[0])
+        + links[1].tank_gain_at(tank, part.boundaries[1])
   }
 }
 
@@ -162,7 +162,7 @@ pub spec fn is_backed(
 ) -> Bool {
   match message {
     :transfer(_) => true
-    :marker(id) => recordings.get(id) is some(own) and own.cuts[slot].sent == number
+    :marker(id) => recordings.get(id) is some(own) and own.boundaries[slot].sent == number
     :part(id, part) => recordings.get(id) == part and part.is_finished()
   }
 }
@@ -312,7 +312,7 @@ pub fn Ledger.receive(edit self, slot: Slot, message: Message) {
     }
     :marker(id) => {
       if not @recordings.has(id) { @record(id) }
-      @close_cut(id, slot)
+      @close_boundary(id, slot)
     }
     :part(_, _) => @links[slot].log_received(message)
   }
@@ -325,24 +325,27 @@ fn Ledger.record(edit self, id: SnapshotId) {
   // The tanks and both links are recorded at the same moment.
   claim @recordings.get(id) is some(part) and part.levels == old @levels and every slot: Slot {
     link = (old @links)[slot]
-    part.cuts[slot].sent == link.sent.size and part.cuts[slot].received == link.received.size
+    part.boundaries[slot].sent == link.sent.size
+      and part.boundaries[slot].received == link.received.size
   }
 
-  cuts = [@links[0].mark(id), @links[1].mark(id)]
-  @recordings[id] = Part { levels: @levels, books: @books, cuts }
+  boundaries = [@links[0].mark(id), @links[1].mark(id)]
+  @recordings[id] = Part { levels: @levels, books: @books, boundaries }
 }
 
 // Takes in a neighbor's marker, which settles what was in transit from that neighbor. If that
 // finishes this site's part, lists its oil in transit and sends it to the snapshot's starter.
-fn Ledger.close_cut(edit self, id: SnapshotId, slot: Slot) {
+fn Ledger.close_boundary(edit self, id: SnapshotId, slot: Slot) {
   edit part = @recordings[id]
-  if part.cuts[slot].closing is not none { panic("a neighbor sends one marker for each snapshot") }
+  if part.boundaries[slot].closing is not none {
+    panic("a neighbor sends one marker for each snapshot")
+  }
 
-  part.cuts[slot].closing = @links[slot].close(id)
+  part.boundaries[slot].closing = @links[slot].close(id)
   if part.is_finished() {
     part.in_transit = [
-      @links[0].in_transit(id, part.cuts[0]),
-      @links[1].in_transit(id, part.cuts[1]),
+      @links[0].in_transit(id, part.boundaries[0]),
+      @links[1].in_transit(id, part.boundaries[1]),
     ]
     if id.starter != @site {
       @links[@site.slot_of(id.starter)].log_sent(:part(id, Frozen.of(part)))
@@ -355,7 +358,7 @@ fn Ledger.close_cut(edit self, id: SnapshotId, slot: Slot) {
     }
   }
 
-  prove @links[slot].bears_out(id, part.cuts[slot])
+  prove @links[slot].bears_out(id, part.boundaries[slot])
   prove every other, own in @recordings {
     is_true_part(@opening, @links, other, own) and has_true_levels(@site, @opening, @links, own)
   } by {
@@ -368,7 +371,7 @@ pub fn Ledger.progress(self, id: SnapshotId) -> Progress {
   if own.is_finished() { return :finished }
 
   :awaiting(
-    Site.all.filter(peer => peer != @site and own.cuts[@site.slot_of(peer)].closing is none)
+    Site.all.filter(peer => peer != @site and own.boundaries[@site.slot_of(peer)].closing is none)
   )
 }
 

@@ -3,7 +3,7 @@
 // A message's number is its position in the sender's log. The receiver takes messages strictly in
 // that order, so its log is always the start of the sender's. Markers are numbered along with
 // transfers, so their numbers say which side of a marker a transfer is on, whichever arrives first.
-import ./snapshot { Closing, Cut, Part, SnapshotId }
+import ./snapshot { Boundary, Closing, Part, SnapshotId }
 import ./stock { Tank, Transfer }
 
 // A part can be large, so all the copies of its message share it.
@@ -61,8 +61,8 @@ pub spec fn transfers_in(messages: [Message]) -> [Transfer] {
 pub spec fn Link.gain(self) -> Int { oil_in(@received) - oil_in(@sent) }
 
 // The same, at the time of a recording.
-pub spec fn Link.gain_at(self, cut: Cut) -> Int {
-  oil_in(@received.first_items(cut.received)) - oil_in(@sent.first_items(cut.sent))
+pub spec fn Link.gain_at(self, boundary: Boundary) -> Int {
+  oil_in(@received.first_items(boundary.received)) - oil_in(@sent.first_items(boundary.sent))
 }
 
 // The oil in these messages that names this tank as its target.
@@ -88,18 +88,19 @@ pub spec fn Link.tank_gain(self, tank: Tank) -> Int {
   oil_to(tank, @received) - oil_from(tank, @sent)
 }
 
-pub spec fn Link.tank_gain_at(self, tank: Tank, cut: Cut) -> Int {
-  oil_to(tank, @received.first_items(cut.received)) - oil_from(tank, @sent.first_items(cut.sent))
+pub spec fn Link.tank_gain_at(self, tank: Tank, boundary: Boundary) -> Int {
+  oil_to(tank, @received.first_items(boundary.received))
+    - oil_from(tank, @sent.first_items(boundary.sent))
 }
 
-// Whether a cut says truly where this snapshot's markers are in the logs.
-pub spec fn Link.bears_out(self, id: SnapshotId, cut: Cut) -> Bool {
-  cut.sent < @sent.size
-    and @sent[cut.sent] == :marker(id)
-    and cut.received <= @received.size
-    and cut.transfers == transfers_in(@received[..cut.received]).size
-    and if cut.closing is some(closing) {
-      cut.received <= closing.marker < @received.size
+// Whether a boundary says truly where this snapshot's markers are in the logs.
+pub spec fn Link.bears_out(self, id: SnapshotId, boundary: Boundary) -> Bool {
+  boundary.sent < @sent.size
+    and @sent[boundary.sent] == :marker(id)
+    and boundary.received <= @received.size
+    and boundary.transfers == transfers_in(@received[..boundary.received]).size
+    and if boundary.closing is some(closing) {
+      boundary.received <= closing.marker < @received.size
         and @received[closing.marker] == :marker(id)
         and closing.transfers == transfers_in(@received[..closing.marker]).size
     } else {
@@ -107,14 +108,14 @@ pub spec fn Link.bears_out(self, id: SnapshotId, cut: Cut) -> Bool {
     }
 }
 
-// Logs this site's marker, and returns the place where it cuts the link.
-pub fn Link.mark(edit self, id: SnapshotId) -> Cut {
-  cut = Cut { sent: @sent.size, received: @received.size, transfers: @transfers.size }
+// Logs this site's marker, and returns the boundary that it draws on the link.
+pub fn Link.mark(edit self, id: SnapshotId) -> Boundary {
+  boundary = Boundary { sent: @sent.size, received: @received.size, transfers: @transfers.size }
   @sent.push(:marker(id))
-  cut
+  boundary
 }
 
-// Logs the neighbor's marker, and returns the place where it closes the cut.
+// Logs the neighbor's marker, and returns the place where it closes the boundary.
 pub fn Link.close(edit self, id: SnapshotId) -> Closing {
   closing = Closing { marker: @received.size, transfers: @transfers.size }
   @log_received(:marker(id))
@@ -122,23 +123,23 @@ pub fn Link.close(edit self, id: SnapshotId) -> Closing {
 }
 
 // The transfers that came between a recording and the neighbor's marker.
-pub spec fn Link.transfers_across(self, cut: Cut) -> [Transfer] {
-  if cut.closing is some(closing) and cut.received <= closing.marker <= @received.size {
-    transfers_in(@received[cut.received..closing.marker])
+pub spec fn Link.transfers_across(self, boundary: Boundary) -> [Transfer] {
+  if boundary.closing is some(closing) and boundary.received <= closing.marker <= @received.size {
+    transfers_in(@received[boundary.received..closing.marker])
   } else {
     []
   }
 }
 
 // Copies those out, with no search of the log.
-pub fn Link.in_transit(self, id: SnapshotId, cut: Cut) -> List<Transfer> {
-  proved require @bears_out(id, cut)
-  claim result == @transfers_across(cut)
+pub fn Link.in_transit(self, id: SnapshotId, boundary: Boundary) -> List<Transfer> {
+  proved require @bears_out(id, boundary)
+  claim result == @transfers_across(boundary)
 
-  closing = cut.closing else panic("the neighbor's marker has come")
-  proof transfers_join(@received[..cut.received], @received[cut.received..closing.marker])
+  closing = boundary.closing else panic("the neighbor's marker has come")
+  proof transfers_join(@received[..boundary.received], @received[boundary.received..closing.marker])
   proof transfers_join(@received[..closing.marker], @received[closing.marker..])
-  @transfers[cut.transfers..closing.transfers]
+  @transfers[boundary.transfers..closing.transfers]
 }
 
 proof fn transfers_join(earlier: [Message], later: [Message]) {

@@ -1,6 +1,6 @@
 import ./books { Books }
 import ./helpers { oil }
-import ./snapshot { Cut, Part, SnapshotId }
+import ./snapshot { Boundary, Part, SnapshotId }
 
 fn ack(from: Site, to: Site) -> Packet { Packet { from, to, payload: :ack(0) } }
 
@@ -43,7 +43,7 @@ test "planned mishaps befall the packets that they name, one each and in order" 
 
 test "a plan picks out just its kind of packet, going just its way" {
   id = SnapshotId { starter: :farm, number: 1 }
-  cut = Cut { sent: 0, received: 0, transfers: 0 }
+  boundary = Boundary { sent: 0, received: 0, transfers: 0 }
   payloads: List<(Kind, Payload)> = [
     (:transfer, :message(0, :transfer(oil(:mill, :farm, 1)))),
     (:marker, :message(0, :marker(id))),
@@ -52,7 +52,7 @@ test "a plan picks out just its kind of packet, going just its way" {
       :message(0, :part(id, Frozen.of(Part {
         levels: [],
         books: Frozen.of(Books.new(0)),
-        cuts: [cut, cut],
+        boundaries: [boundary, boundary],
       }))),
     ),
     (:ack, :ack(0)),

@@ -6,7 +6,7 @@ import ./stock { Liters, Site, Slot, Transfer }
 pub data SnapshotId { starter: Site, number: Size }
 
 // Where a site's recording falls among the messages of one of its links.
-pub data Cut {
+pub data Boundary {
   sent: Size,                // how many it had sent, which is also the number of its own marker
   received: Size,            // how many it had received
   transfers: Size,           // how many of those were transfers
@@ -19,14 +19,14 @@ pub data Closing { marker: Size, transfers: Size }
 pub data Part {
   levels: List<Liters>,
   books: Frozen<Books>,  // parts share these until the site makes another entry
-  cuts: [Cut; 2],
+  boundaries: [Boundary; 2],
   in_transit: [List<Transfer>; 2] = [[], []],  // from each neighbor, listed as the part finishes
 }
 
 pub fn Part.is_finished(self) -> Bool {
-  claim result == every slot: Slot { @cuts[slot].closing is not none }
+  claim result == every slot: Slot { @boundaries[slot].closing is not none }
 
-  @cuts[0].closing is not none and @cuts[1].closing is not none
+  @boundaries[0].closing is not none and @boundaries[1].closing is not none
 }
 
 pub fn Part.liters(self) -> Int {

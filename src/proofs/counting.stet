@@ -10,8 +10,8 @@ proof fn saved_part_is_genuine(cluster: Cluster, id: SnapshotId, site: Site, par
   prove link_of(cluster.nodes, id.starter, site).received.has(:part(id, part))
 }
 
-// The marker that closed the receiver's cut is the only one that the sender ever sent it, so both
-// ends cut the link at the same message.
+// The marker that closed the receiver's boundary is the only one that the sender ever sent it, so
+// both ends divide the link at the same message.
 proof fn link_is_counted_once(
   cluster: Cluster,
   id: SnapshotId,
@@ -25,9 +25,9 @@ proof fn link_is_counted_once(
 
   spec sent = link_of(cluster.nodes, from, to).sent
   spec received = link_of(cluster.nodes, to, from).received
-  spec outgoing = sender.cuts[slot_for(from, to)]
-  spec incoming = receiver.cuts[slot_for(to, from)]
-  claim cluster.cuts_agree(from, sender, to, receiver)
+  spec outgoing = sender.boundaries[slot_for(from, to)]
+  spec incoming = receiver.boundaries[slot_for(to, from)]
+  claim cluster.boundaries_agree(from, sender, to, receiver)
   claim oil_in(sent.first_items(outgoing.sent))
     == oil_in(received.first_items(incoming.received))
       + receiver.in_transit[slot_for(to, from)].sum(transfer => transfer.liters)

@@ -1,11 +1,12 @@
 // Why a snapshot is complete once every message has been saved.
 part of cluster
 
-// A site that has recorded has sent its marker, on which its neighbor records and closes the cut.
+// A site that has recorded has sent its marker, on which its neighbor records and closes its
+// boundary on that link.
 proof fn marker_is_acted_on(cluster: Cluster, id: SnapshotId, from: Site, to: Site) {
   require from != to and cluster.has_caught_up() and cluster.has_recorded(from, id)
   claim cluster.nodes[Int(to)].ledger.recordings.get(id) is some(part)
-    and part.cuts[slot_for(to, from)].closing is not none
+    and part.boundaries[slot_for(to, from)].closing is not none
 
   prove is_in_step(cluster.nodes, from, to)
 }
