@@ -48,7 +48,12 @@ pub type Event =
   | crashed(Site, CrashPoint?)
   | restarted(Site)
 
-type Status = running | down(until: Int?)
+type Status = running | down(Restart)
+
+// How a site that's down comes back.
+type Restart =
+  | by_script     // only by a `restart` line
+  | at_tick(Int)  // by itself, unless the script restarts it first
 
 pub type Simulation {
   pub readonly cluster: Cluster,
@@ -156,19 +161,9 @@ pub fn Simulation.run(edit self, command: Command, observe: fn(Int, Event)) {
     }
     :network(change) => @network.apply(change)
     :crashes(crashes) => @crashes = crashes
-    :crash(site) => {
-      if @is_up(site) { @crash(site, none) }
-      prove @cluster.node(site).remembers_nothing()  // This spares the prover a long search.
-      @statuses[Int(site)] = :down(none)
-    }
-    :crash_before(site, point, line_number) => {
-      @refuse_if_down(site)
-      if not @planned_crashes.has((site, point)) { @planned_crashes[(site, point)] = line_number }
-    }
-    :restart(site) => {
-      if @is_up(site) { fail Refusal.running(site) }
-      @restart(site)
-    }
+    :crash(site) => @crash(site, none, :by_script)
+    :crash_before(site, point, line_number) => @plan_crash(site, point, line_number)
+    :restart(site) => @restart_by_script(site)
   }
 
   @report_events(observe)
@@ -226,7 +221,7 @@ fn Simulation.tick(edit self) {
 
   @now += 1
   for site in Site.all {
-    if @statuses[Int(site)] == :down(@now) { @restart(site) }
+    if @statuses[Int(site)] == :down(:at_tick(@now)) { @restart(site) }
   }
 
   for id in @arrivals.swap_remove(@now) else [] { @deliver(id) }
@@ -291,6 +286,11 @@ fn Simulation.save_arrivals(edit self, site: Site, slot: Slot) {
   }
 }
 
+fn Simulation.plan_crash(edit self, site: Site, point: CrashPoint, line_number: Size) {
+  @refuse_if_down(site)
+  if not @planned_crashes.has((site, point)) { @planned_crashes[(site, point)] = line_number }
+}
+
 // Crashes the site if the script or its luck says so, and returns whether it did.
 fn Simulation.maybe_crash(edit self, site: Site, point: CrashPoint) -> Bool {
   claim if result { @statuses[Int(site)] is :down(_) } else { @statuses == old @statuses }
@@ -302,28 +302,48 @@ fn Simulation.maybe_crash(edit self, site: Site, point: CrashPoint) -> Bool {
       == if moment == (site, point) { none } else { (old @planned_crashes).get(moment) }
   }
 
-  until: Int? = if @planned_crashes.swap_remove((site, point)) is not none {
-    none
-  } else if @awaits_planned_crash(site) {
-    return false
-  } else if @crashes is some(crashes) and happens(crashes.chance, edit @rng) {
-    @now + crashes.downtime.draw(edit @rng)
+  if @use_up_planned_crash(site, point) {
+    @crash(site, point, :by_script)
+    true
+  } else if @draw_downtime(site) is some(ticks) {
+    @crash(site, point, :at_tick(@now + ticks))
+    true
   } else {
-    return false
+    false
   }
+}
 
-  @crash(site, point)
-  @statuses[Int(site)] = :down(until)
-  true
+// Returns whether there was one.
+fn Simulation.use_up_planned_crash(edit self, site: Site, point: CrashPoint) -> Bool {
+  @planned_crashes.swap_remove((site, point)) is not none
+}
+
+// How long luck takes the site down for, or none if it's spared. A site that awaits a planned crash
+// is always spared, and draws no luck.
+fn Simulation.draw_downtime(edit self, site: Site) -> Ticks? {
+  if @awaits_planned_crash(site) { return none }
+
+  crashes = try @crashes
+  if happens(crashes.chance, edit @rng) { crashes.downtime.draw(edit @rng) } else { none }
 }
 
 fn Simulation.awaits_planned_crash(self, site: Site) -> Bool {
   @planned_crashes.any(((planned, _), _) => planned == site)
 }
 
-fn Simulation.crash(edit self, site: Site, point: CrashPoint?) {
-  @cluster.crash(site)
-  @note(:crashed(site, point))
+// Takes a site down. If it's down already, all that changes is how it comes back.
+fn Simulation.crash(edit self, site: Site, point: CrashPoint?, restart: Restart) {
+  if @is_up(site) {
+    @cluster.crash(site)
+    @note(:crashed(site, point))
+  }
+
+  @statuses[Int(site)] = :down(restart)
+}
+
+fn Simulation.restart_by_script(edit self, site: Site) {
+  if @is_up(site) { fail Refusal.running(site) }
+  @restart(site)
 }
 
 fn Simulation.restart(edit self, site: Site) {
