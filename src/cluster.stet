@@ -2,7 +2,7 @@
 //
 // This module has no clock and no luck. Its caller may deliver, lose or repeat any packet and crash
 // any node, in any order, so the claims here hold for every run that a network could produce.
-part proofs/counting, proofs/finishing
+part proofs/cluster_terms, proofs/conservation, proofs/counting, proofs/finishing
 
 import ./books { Entry, Posting }
 import ./ledger { Ledger }
@@ -42,47 +42,6 @@ pub type Cluster {
   // or repeats either.
   claim every method except [book, undo] { @has_booked_as(old self) }
 
-pub spec fn Cluster.journal(self, site: Site) -> [Posting] { @nodes[Int(site)].ledger.journal }
-
-pub spec fn Cluster.has_booked_as(self, before: Cluster) -> Bool {
-  every site: Site { @journal(site) == before.journal(site) }
-}
-
-pub spec fn Cluster.has_shipped_as(self, before: Cluster) -> Bool {
-  every site: Site {
-    @nodes[Int(site)].ledger.has_shipped_as(before.nodes[Int(site)].ledger)
-  }
-}
-
-spec fn link_of(nodes: [Node; 3], site: Site, peer: Site) -> Link {
-  nodes[Int(site)].ledger.links[slot_for(site, peer)]
-}
-
-spec fn session_of(nodes: [Node; 3], site: Site, peer: Site) -> Session {
-  nodes[Int(site)].sessions[slot_for(site, peer)]
-}
-
-spec fn slot_for(site: Site, peer: Site) -> Slot {
-  if neighbor(site, 0) == peer { 0 } else { 1 }
-}
-
-// The receiver has taken the sender's messages once each and in order, holds none but the sender's,
-// and has saved all those that the sender has stopped resending.
-spec fn is_in_step(nodes: [Node; 3], from: Site, to: Site) -> Bool {
-  sender = link_of(nodes, from, to)
-  receiver = link_of(nodes, to, from)
-  receiver.received.is_prefix_of(sender.sent)
-    and sender.acknowledged <= receiver.received.size
-    and every number, message in session_of(nodes, to, from).held {
-      sender.sent.get(number) == message
-    }
-}
-
-// A packet says only what its sender has saved.
-spec fn is_genuine(nodes: [Node; 3], packet: Packet) -> Bool {
-  is_saved_in(link_of(nodes, packet.from, packet.to), packet.payload)
-}
-
 pub fn Cluster.new(mill: [Liters], farm: [Liters], bottler: [Liters]) -> Cluster {
   claim result.opening_stock() == mill.sum() + farm.sum() + bottler.sum()
   claim result.node(:mill).ledger.levels == mill
@@ -98,19 +57,6 @@ pub fn Cluster.new(mill: [Liters], farm: [Liters], bottler: [Liters]) -> Cluster
   }
 }
 
-pub spec fn Cluster.opening_stock(self) -> Int {
-  @nodes[0].ledger.opening.sum() + @nodes[1].ledger.opening.sum() + @nodes[2].ledger.opening.sum()
-}
-
-// A tank that doesn't exist holds nothing.
-pub spec fn Cluster.level_of(self, tank: Tank) -> Int {
-  @nodes[Int(tank.site)].ledger.levels.get(tank.index) else 0
-}
-
-pub fn Cluster.node(self, site: Site) -> read Node { @nodes[Int(site)] }
-
-pub fn Cluster.packet(self, id: PacketId) -> read Packet { @in_flight[id] }
-
 pub fn Cluster.send(edit self, transfer: Transfer) {
   // Only a lack of oil stops a transfer, whatever snapshots are under way.
   claim fails == (transfer.liters > (old self).level_of(transfer.source))
@@ -118,17 +64,6 @@ pub fn Cluster.send(edit self, transfer: Transfer) {
   claim if succeeds { @has_dispatched(old self, transfer) }
 
   @nodes[Int(transfer.source.site)].send(transfer)
-}
-
-// Whether the transfer has been put on the link between the sites that it names, and on no other.
-pub spec fn Cluster.has_dispatched(self, before: Cluster, transfer: Transfer) -> Bool {
-  every from: Site {
-    every to: Site {
-      is_its_link = from == transfer.source.site and to == transfer.target.site
-      added: [Message] = if is_its_link { [:transfer(transfer)] } else { [] }
-      from == to or link_of(@nodes, from, to).sent == link_of(before.nodes, from, to).sent + added
-    }
-  }
 }
 
 pub fn Cluster.book(edit self, entry: Entry) {
@@ -140,16 +75,6 @@ pub fn Cluster.book(edit self, entry: Entry) {
   @nodes[Int(entry.tank.site)].book(entry)
 }
 
-// Whether the entry has been added to its own site's journal, unless it's of 0 liters, and no
-// other.
-pub spec fn Cluster.has_entered(self, before: Cluster, entry: Entry) -> Bool {
-  every site: Site {
-    posting = before.node(site).ledger.posting_for(entry, false)
-    added: [Posting] = if site == entry.tank.site and entry.liters > 0 { [posting] } else { [] }
-    @journal(site) == before.journal(site) + added
-  }
-}
-
 pub fn Cluster.undo(edit self, tank: Tank) -> Entry {
   // Whatever snapshots are under way, it's up to the tank's own ledger.
   claim succeeds == (old self).node(tank.site).ledger.can_undo(tank)
@@ -157,16 +82,6 @@ pub fn Cluster.undo(edit self, tank: Tank) -> Entry {
   claim if succeeds { @has_undone(old self, tank) }
 
   @nodes[Int(tank.site)].undo(tank)
-}
-
-// Whether an undo of the tank's latest standing entry has been added to its own site's journal, and
-// nothing to any other.
-pub spec fn Cluster.has_undone(self, before: Cluster, tank: Tank) -> Bool {
-  ledger = before.node(tank.site).ledger
-  ledger.next_to_undo(tank) is some(entry) and every site: Site {
-    added: [Posting] = if site == tank.site { [ledger.posting_for(entry, true)] } else { [] }
-    @journal(site) == before.journal(site) + added
-  }
 }
 
 pub fn Cluster.start_snapshot(edit self, site: Site) -> SnapshotId {
@@ -179,29 +94,6 @@ pub fn Cluster.start_snapshot(edit self, site: Site) -> SnapshotId {
   prove every slot: Slot { is_in_step(@nodes, site, neighbor(site, slot)) }
   prove every slot: Slot { is_in_step(@nodes, neighbor(site, slot), site) }
   id
-}
-
-pub fn Cluster.save_next(edit self, site: Site, slot: Slot) {
-  claim every other: Site {
-    other == site or identical(@nodes[Int(other)], (old @nodes)[Int(other)])
-  }
-
-  spec peer = neighbor(site, slot)
-  prove is_in_step(@nodes, peer, site)
-  @nodes[Int(site)].save_next(slot)
-  prove is_in_step(@nodes, peer, site)
-  prove is_in_step(@nodes, neighbor(site, 1 - slot), site)
-  prove every to: Site {
-    if to != site { is_in_step(@nodes, site, to) }
-  }
-}
-
-pub fn Cluster.crash(edit self, site: Site) {
-  // A crash takes all of a site's memory, and none of its ledger.
-  claim @node(site).remembers_nothing()
-  claim identical(@node(site).ledger, (old self).node(site).ledger)
-
-  @nodes[Int(site)].lose_memory()
 }
 
 // Puts in flight what a site has to send a neighbor in this tick. An outage can mean any number of
@@ -235,32 +127,35 @@ pub fn Cluster.deliver(edit self, id: PacketId) -> Arrival {
   @nodes[Int(packet.to)].accept(packet.to.slot_of(packet.from), packet.payload)
 }
 
-spec fn Cluster.in_tanks(self) -> Int {
-  @nodes[0].ledger.levels.sum() + @nodes[1].ledger.levels.sum() + @nodes[2].ledger.levels.sum()
+pub fn Cluster.save_next(edit self, site: Site, slot: Slot) {
+  claim every other: Site {
+    other == site or identical(@nodes[Int(other)], (old @nodes)[Int(other)])
+  }
+
+  spec peer = neighbor(site, slot)
+  prove is_in_step(@nodes, peer, site)
+  @nodes[Int(site)].save_next(slot)
+  prove is_in_step(@nodes, peer, site)
+  prove is_in_step(@nodes, neighbor(site, 1 - slot), site)
+  prove every to: Site {
+    if to != site { is_in_step(@nodes, site, to) }
+  }
 }
 
-// The oil in the messages that one site has saved as sent, and the other hasn't saved as received.
-spec fn Cluster.on_its_way(self, from: Site, to: Site) -> Int {
-  sent = link_of(@nodes, from, to).sent
-  oil_in(sent[min(link_of(@nodes, to, from).received.size, sent.size)..])
+pub fn Cluster.crash(edit self, site: Site) {
+  // A crash takes all of a site's memory, and none of its ledger.
+  claim @node(site).remembers_nothing()
+  claim identical(@node(site).ledger, (old self).node(site).ledger)
+
+  @nodes[Int(site)].lose_memory()
 }
 
-// The oil that's been pressed, less what's been bottled and wasted.
-spec fn Cluster.gain(self) -> Int {
-  @nodes[0].ledger.books.gain() + @nodes[1].ledger.books.gain() + @nodes[2].ledger.books.gain()
-}
+pub fn Cluster.node(self, site: Site) -> read Node { @nodes[Int(site)] }
 
-// Whatever has been lost, repeated or forgotten, all the oil that the books account for is in the
-// tanks or on its way.
-pub proof fn no_oil_is_lost_or_made(cluster: Cluster) {
-  claim cluster.opening_stock() + cluster.gain()
-    == cluster.in_tanks()
-      + cluster.on_its_way(:mill, :farm)
-      + cluster.on_its_way(:farm, :mill)
-      + cluster.on_its_way(:mill, :bottler)
-      + cluster.on_its_way(:bottler, :mill)
-      + cluster.on_its_way(:farm, :bottler)
-      + cluster.on_its_way(:bottler, :farm)
+pub fn Cluster.packet(self, id: PacketId) -> read Packet { @in_flight[id] }
+
+pub spec fn Cluster.has_recorded(self, site: Site, id: SnapshotId) -> Bool {
+  @nodes[Int(site)].ledger.recordings.has(id)
 }
 
 // What the site that started a snapshot has of it so far.
@@ -342,46 +237,4 @@ pub fn Cluster.progress(self, site: Site, id: SnapshotId) -> Progress {
   }
 
   @nodes[Int(site)].ledger.progress(id)
-}
-
-spec fn Cluster.has_marker(self, site: Site, from: Site, id: SnapshotId) -> Bool {
-  link_of(@nodes, site, from).received.has(:marker(id))
-}
-
-// The bookkeeper isn't sent after a part that the starter has saved, or one that was never sent.
-pub proof fn a_missing_finished_part_is_on_its_way(cluster: Cluster, site: Site, id: SnapshotId) {
-  require cluster.snapshot(id).part(site) is none and cluster.progress(site, id) is :finished
-
-  spec own = cluster.nodes[Int(site)].ledger.recordings[id]
-  claim site != id.starter
-  claim link_of(cluster.nodes, site, id.starter).sent.has(:part(id, own))
-  claim not link_of(cluster.nodes, id.starter, site).received.has(:part(id, own))
-}
-
-pub spec fn Cluster.has_recorded(self, site: Site, id: SnapshotId) -> Bool {
-  @nodes[Int(site)].ledger.recordings.has(id)
-}
-
-pub spec fn Cluster.has_caught_up(self) -> Bool {
-  every from: Site {
-    every to: Site {
-      if from != to {
-        link_of(@nodes, to, from).received.size == link_of(@nodes, from, to).sent.size
-      }
-    }
-  }
-}
-
-spec fn Cluster.has_finished(self, site: Site, id: SnapshotId, part: Part) -> Bool {
-  @nodes[Int(site)].ledger.recordings.get(id) == part and part.is_finished()
-}
-
-// The receiver's tanks hold nothing that was sent after the sender recorded. Of what was sent
-// before, all that they don't hold is listed as in transit, once, and nothing else is.
-spec fn Cluster.boundaries_agree(self, from: Site, sender: Part, to: Site, receiver: Part) -> Bool {
-  log = link_of(@nodes, from, to).sent
-  sent = sender.boundaries[slot_for(from, to)].sent
-  boundary = receiver.boundaries[slot_for(to, from)]
-  boundary.received <= sent <= log.size
-    and receiver.in_transit[slot_for(to, from)] == transfers_in(log[boundary.received..sent])
 }

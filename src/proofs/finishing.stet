@@ -1,4 +1,5 @@
-// Why a snapshot is complete once every message has been saved.
+// Why a snapshot is complete once every message has been saved, and where a finished part is until
+// then.
 part of cluster
 
 // A site that has recorded has sent its marker, on which its neighbor records and closes its
@@ -49,4 +50,14 @@ proof fn every_part_has_come(cluster: Cluster, id: SnapshotId) {
   part_is_finished(cluster, id, id.starter)
   part_has_come(cluster, id, neighbor(id.starter, 0))
   part_has_come(cluster, id, neighbor(id.starter, 1))
+}
+
+// The bookkeeper isn't sent after a part that the starter has saved, or one that was never sent.
+pub proof fn a_missing_finished_part_is_on_its_way(cluster: Cluster, site: Site, id: SnapshotId) {
+  require cluster.snapshot(id).part(site) is none and cluster.progress(site, id) is :finished
+
+  spec own = cluster.nodes[Int(site)].ledger.recordings[id]
+  claim site != id.starter
+  claim link_of(cluster.nodes, site, id.starter).sent.has(:part(id, own))
+  claim not link_of(cluster.nodes, id.starter, site).received.has(:part(id, own))
 }
