@@ -114,7 +114,7 @@ fn Audit.expected_total(self, id: SnapshotId) -> Int {
 }
 
 fn Audit.observe(edit self, site: Site) {
-  ledger = @cluster.node(site).ledger
+  ledger = @cluster.ledger(site)
   for index, level in ledger.levels {
     rise = level - @levels[site][index]
     if rise == 0 { continue }
@@ -186,7 +186,7 @@ fn Audit.finish(edit self) {
   }
 
   for site in Site.all {
-    expect @cluster.node(site).ledger.links.all(link => link.acknowledged == link.sent.size)
+    expect @cluster.ledger(site).links.all(link => link.acknowledged == link.sent.size)
   }
 }
 

@@ -30,9 +30,7 @@ pub type Cluster {
 
   // Nothing makes a site forget or revise what it has recorded.
   claim every method {
-    every site: Site {
-      @nodes[Int(site)].ledger.keeps_recordings_of((old @nodes)[Int(site)].ledger)
-    }
+    every site: Site { @ledger(site).keeps_recordings_of((old self).ledger(site)) }
   }
 
   // Only `send` ships oil. No snapshot, packet or crash adds a transfer, or takes one back.
@@ -44,9 +42,9 @@ pub type Cluster {
 
 pub fn Cluster.new(mill: [Liters], farm: [Liters], bottler: [Liters]) -> Cluster {
   claim result.opening_stock() == mill.sum() + farm.sum() + bottler.sum()
-  claim result.node(:mill).ledger.levels == mill
-    and result.node(:farm).ledger.levels == farm
-    and result.node(:bottler).ledger.levels == bottler
+  claim result.ledger(:mill).levels == mill
+    and result.ledger(:farm).levels == farm
+    and result.ledger(:bottler).levels == bottler
 
   Cluster {
     nodes: [
@@ -77,7 +75,7 @@ pub fn Cluster.book(edit self, entry: Entry) {
 
 pub fn Cluster.undo(edit self, tank: Tank) -> Entry {
   // Whatever snapshots are under way, it's up to the tank's own ledger.
-  claim succeeds == (old self).node(tank.site).ledger.can_undo(tank)
+  claim succeeds == (old self).ledger(tank.site).can_undo(tank)
   claim if fails { identical(self, old self) }
   claim if succeeds { @has_undone(old self, tank) }
 
@@ -90,7 +88,7 @@ pub fn Cluster.start_snapshot(edit self, site: Site) -> SnapshotId {
   id = @nodes[Int(site)].start_snapshot()
 
   // These spare the prover a long search.
-  prove @node(site).ledger.follows((old self).node(site).ledger)
+  prove @ledger(site).follows((old self).ledger(site))
   prove every slot: Slot { is_in_step(@nodes, site, neighbor(site, slot)) }
   prove every slot: Slot { is_in_step(@nodes, neighbor(site, slot), site) }
   id
@@ -129,7 +127,7 @@ pub fn Cluster.deliver(edit self, id: PacketId) -> Arrival {
 
 pub fn Cluster.save_next(edit self, site: Site, slot: Slot) {
   claim every other: Site {
-    other == site or identical(@nodes[Int(other)], (old @nodes)[Int(other)])
+    other == site or identical(@node(other), (old self).node(other))
   }
 
   spec peer = neighbor(site, slot)
@@ -145,17 +143,25 @@ pub fn Cluster.save_next(edit self, site: Site, slot: Slot) {
 pub fn Cluster.crash(edit self, site: Site) {
   // A crash takes all of a site's memory, and none of its ledger.
   claim @node(site).remembers_nothing()
-  claim identical(@node(site).ledger, (old self).node(site).ledger)
+  claim identical(@ledger(site), (old self).ledger(site))
 
   @nodes[Int(site)].lose_memory()
 }
 
+// A site is read through `node` and `ledger`. A step indexes `nodes` only to change one.
 pub fn Cluster.node(self, site: Site) -> read Node { @nodes[Int(site)] }
+
+pub fn Cluster.ledger(self, site: Site) -> read Ledger {
+  // Both the code and its claims call this, so this claim says that it finds the right ledger.
+  claim result.site == site
+
+  @node(site).ledger
+}
 
 pub fn Cluster.packet(self, id: PacketId) -> read Packet { @in_flight[id] }
 
-pub spec fn Cluster.has_recorded(self, site: Site, id: SnapshotId) -> Bool {
-  @nodes[Int(site)].ledger.recordings.has(id)
+pub fn Cluster.has_recorded(self, site: Site, id: SnapshotId) -> Bool {
+  @ledger(site).recordings.has(id)
 }
 
 // What the site that started a snapshot has of it so far.
@@ -180,7 +186,7 @@ pub fn Cluster.snapshot(self, id: SnapshotId) -> Snapshot {
   // Once every message has been saved by its receiver, a snapshot that was started has a total.
   claim if @has_recorded(id.starter, id) and @has_caught_up() { result.total() is not none }
 
-  snapshot = @nodes[Int(id.starter)].ledger.snapshot(id)
+  snapshot = @ledger(id.starter).snapshot(id)
   prove every site: Site {
     if snapshot.part(site) is some(part) { @has_finished(site, id, part) }
   } by {
@@ -236,5 +242,5 @@ pub fn Cluster.progress(self, site: Site, id: SnapshotId) -> Progress {
     every index in 1..peers.size { Int(peers[index - 1]) < Int(peers[index]) }
   }
 
-  @nodes[Int(site)].ledger.progress(id)
+  @ledger(site).progress(id)
 }

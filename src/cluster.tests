@@ -2,7 +2,7 @@ import ./helpers { oil }
 
 const patience = 2
 
-fn Cluster.level(self, site: Site) -> Int { @node(site).ledger.levels[0] }
+fn Cluster.level(self, site: Site) -> Int { @ledger(site).levels[0] }
 
 test "a transfer arrives once, though it's lost, repeated and forgotten in a crash" {
   var cluster = Cluster.new([100], [0], [0])

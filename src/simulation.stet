@@ -120,7 +120,7 @@ pub fn Simulation.run(edit self, command: Command, observe: fn(Int, Event)) {
   claim if command is :undo(tank) {
     fails
       == ((old @statuses)[Int(tank.site)] is :down(_)
-        or not (old @cluster).node(tank.site).ledger.can_undo(tank))
+        or not (old @cluster).ledger(tank.site).can_undo(tank))
   }
 
   claim if command is :undo(tank) and succeeds { @cluster.has_undone(old @cluster, tank) }
@@ -276,9 +276,7 @@ fn Simulation.save_arrivals(edit self, site: Site, slot: Slot) {
     message = copy @cluster.node(site).next_to_save(slot) else return
     if @maybe_crash(site, :saving) { return }
 
-    if message is :marker(id) and not @cluster.node(site).ledger.recordings.has(id) {
-      @note(:recorded(site, id))
-    }
+    if message is :marker(id) and not @cluster.has_recorded(site, id) { @note(:recorded(site, id)) }
 
     prove @statuses[Int(site)] is not :down(_)
     @cluster.save_next(site, slot)

@@ -11,7 +11,7 @@ fn Simulation.play(edit self, commands: List<Command>) -> List<Event> {
 }
 
 fn Simulation.levels(self) -> List<Int> {
-  Site.all.map(site => Int(@cluster.node(site).ledger.levels[0]))
+  Site.all.map(site => Int(@cluster.ledger(site).levels[0]))
 }
 
 fn Simulation.totals(self) -> List<Int?> { @snapshots().map(snapshot => snapshot.total()) }
@@ -320,7 +320,7 @@ fn count_through_outage(from: Site, to: Site, down: Site, rounds: Int) -> List<I
 
   firm.run(:network(:mend(from, to)), (_, _) => {})
   firm.run(:wait(10_000), (_, _) => {})
-  expect firm.cluster.node(to).ledger.levels == [900_000 + 50 * rounds]
+  expect firm.cluster.ledger(to).levels == [900_000 + 50 * rounds]
   firm.totals()
 }
 

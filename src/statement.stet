@@ -55,7 +55,7 @@ fn Balance.sums(self, kind: EntryKind, site: Site) -> [Liters] { @books[Int(site
 pub spec fn postings_before(cluster: Cluster, site: Site, name: SnapshotName?) -> Int {
   if name is some(named)
       and named.id is some(id)
-      and cluster.node(site).ledger.recordings.get(id) is some(part) {
+      and cluster.ledger(site).recordings.get(id) is some(part) {
     part.books.posting_count
   } else {
     0
@@ -188,9 +188,9 @@ fn opening_balance(cluster: Cluster) -> Balance {
   claim result.total == cluster.opening_stock() and result.is_true_of(cluster)
   claim every site: Site { result.books[Int(site)].posting_count == 0 }
 
-  mill = cluster.node(:mill).ledger.opening
-  farm = cluster.node(:farm).ledger.opening
-  bottler = cluster.node(:bottler).ledger.opening
+  mill = cluster.ledger(:mill).opening
+  farm = cluster.ledger(:farm).opening
+  bottler = cluster.ledger(:bottler).opening
   Balance {
     total: mill.sum() + farm.sum() + bottler.sum(),
     books: [
@@ -214,7 +214,7 @@ fn balance_at(cluster: Cluster, name: SnapshotName) -> Balance {
   }
 
   id = name.id else fail Objection.not_started(name)
-  if not cluster.node(id.starter).ledger.recordings.has(id) { fail Objection.not_started(name) }
+  if not cluster.has_recorded(id.starter, id) { fail Objection.not_started(name) }
 
   snapshot = cluster.snapshot(id)
   (some(total), some(mill), some(farm), some(bottler)) = (

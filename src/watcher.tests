@@ -215,7 +215,7 @@ fn Watcher.follow_crash(edit self, tick: Int, site: Site, point: CrashPoint?) {
 }
 
 fn Watcher.check(edit self, site: Site) {
-  ledger = @firm.cluster.node(site).ledger
+  ledger = @firm.cluster.ledger(site)
   edit watched = @sites[site]
   expect ledger.levels == watched.levels
   if watched.restarts_between is some((_, latest)) { expect @firm.now < latest }

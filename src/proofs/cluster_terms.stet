@@ -32,20 +32,18 @@ spec fn is_genuine(nodes: [Node; 3], packet: Packet) -> Bool {
 }
 
 pub spec fn Cluster.opening_stock(self) -> Int {
-  @nodes[0].ledger.opening.sum() + @nodes[1].ledger.opening.sum() + @nodes[2].ledger.opening.sum()
+  @ledger(:mill).opening.sum() + @ledger(:farm).opening.sum() + @ledger(:bottler).opening.sum()
 }
 
 // A tank that doesn't exist holds nothing.
 pub spec fn Cluster.level_of(self, tank: Tank) -> Int {
-  @nodes[Int(tank.site)].ledger.levels.get(tank.index) else 0
+  @ledger(tank.site).levels.get(tank.index) else 0
 }
 
-pub spec fn Cluster.journal(self, site: Site) -> [Posting] { @nodes[Int(site)].ledger.journal }
+pub spec fn Cluster.journal(self, site: Site) -> [Posting] { @ledger(site).journal }
 
 pub spec fn Cluster.has_shipped_as(self, before: Cluster) -> Bool {
-  every site: Site {
-    @nodes[Int(site)].ledger.has_shipped_as(before.nodes[Int(site)].ledger)
-  }
+  every site: Site { @ledger(site).has_shipped_as(before.ledger(site)) }
 }
 
 pub spec fn Cluster.has_booked_as(self, before: Cluster) -> Bool {
@@ -67,7 +65,7 @@ pub spec fn Cluster.has_dispatched(self, before: Cluster, transfer: Transfer) ->
 // other.
 pub spec fn Cluster.has_entered(self, before: Cluster, entry: Entry) -> Bool {
   every site: Site {
-    posting = before.node(site).ledger.posting_for(entry, false)
+    posting = before.ledger(site).posting_for(entry, false)
     added: [Posting] = if site == entry.tank.site and entry.liters > 0 { [posting] } else { [] }
     @journal(site) == before.journal(site) + added
   }
@@ -76,7 +74,7 @@ pub spec fn Cluster.has_entered(self, before: Cluster, entry: Entry) -> Bool {
 // Whether an undo of the tank's latest standing entry has been added to its own site's journal, and
 // nothing to any other.
 pub spec fn Cluster.has_undone(self, before: Cluster, tank: Tank) -> Bool {
-  ledger = before.node(tank.site).ledger
+  ledger = before.ledger(tank.site)
   ledger.next_to_undo(tank) is some(entry) and every site: Site {
     added: [Posting] = if site == tank.site { [ledger.posting_for(entry, true)] } else { [] }
     @journal(site) == before.journal(site) + added
@@ -88,7 +86,7 @@ spec fn Cluster.has_marker(self, site: Site, from: Site, id: SnapshotId) -> Bool
 }
 
 spec fn Cluster.has_finished(self, site: Site, id: SnapshotId, part: Part) -> Bool {
-  @nodes[Int(site)].ledger.recordings.get(id) == part and part.is_finished()
+  @ledger(site).recordings.get(id) == part and part.is_finished()
 }
 
 pub spec fn Cluster.has_caught_up(self) -> Bool {

@@ -2,7 +2,7 @@
 part of cluster
 
 spec fn Cluster.in_tanks(self) -> Int {
-  @nodes[0].ledger.levels.sum() + @nodes[1].ledger.levels.sum() + @nodes[2].ledger.levels.sum()
+  @ledger(:mill).levels.sum() + @ledger(:farm).levels.sum() + @ledger(:bottler).levels.sum()
 }
 
 // The oil in the messages that one site has saved as sent, and the other hasn't saved as received.
@@ -13,7 +13,7 @@ spec fn Cluster.on_its_way(self, from: Site, to: Site) -> Int {
 
 // The oil that's been pressed, less what's been bottled and wasted.
 spec fn Cluster.gain(self) -> Int {
-  @nodes[0].ledger.books.gain() + @nodes[1].ledger.books.gain() + @nodes[2].ledger.books.gain()
+  @ledger(:mill).books.gain() + @ledger(:farm).books.gain() + @ledger(:bottler).books.gain()
 }
 
 // Whatever has been lost, repeated or forgotten, all the oil that the books account for is in the

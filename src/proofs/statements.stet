@@ -13,7 +13,7 @@ spec fn Balance.sum_for(self, kind: EntryKind, tank: Tank) -> Int {
 spec fn Balance.is_true_of(self, cluster: Cluster) -> Bool {
   @total == cluster.opening_stock() + @liters(:press) - @liters(:bottle) - @liters(:waste)
     and every site: Site {
-      @books[Int(site)].sums_up(site, cluster.node(site).ledger.opening.size, cluster.journal(site))
+      @books[Int(site)].sums_up(site, cluster.ledger(site).opening.size, cluster.journal(site))
     }
 }
 
