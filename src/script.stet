@@ -42,97 +42,61 @@ pub fn Script.opening(self, site: Site) -> [Liters] { @openings[Int(site)] }
 
 pub fn Script.name_of(self, tank: Tank) -> Str { @names[Int(tank.site)][tank.index] }
 
+// `seed` and `tank` lines set the run up. Any other line that isn't blank adds a step.
 fn Script.read_line(edit self, line_number: Size, words: [Str]) {
-  match words {
-    [] => {}
+  action: Action = match words {
+    [] => return
     ["seed" | "tank", ..] if not @steps.is_empty() => fail Mistake {
       reason: "seed and tank lines have to come before all others",
     }
-    ["seed", seed] => {
-      if @seed is not none { fail Mistake { reason: "the seed is already set" } }
-      @seed = seed.to_int() else expected("a whole number", seed)
-    }
-    ["tank", name, liters] => @add_tank(name, parse_liters(liters))
-    ["show"] => @steps.push(Step { line_number, action: :show })
-    ["reconcile", first, second] =>
-      @steps.push(Step { line_number, action: :reconcile(Box.of(parse_period(first, second))) })
-    else => {
-      command = @parse_command(line_number, words)
-      if command is :book(entry) and entry.kind is :press { @add_pressing(entry.liters) }
-      @steps.push(Step { line_number, action: :command(command) })
-    }
-  }
-}
+    ["seed", seed] => return @set_seed(seed)
+    ["tank", name, liters] => return @add_tank(name, parse_liters(liters))
 
-// Oil comes from nowhere else, so if the opening stock and all that's pressed fit in an Int, so
-// does every tank, sum and total.
-fn Script.add_pressing(edit self, liters: Liters) {
-  if liters > Int.max_value() - @opening_stock - @pressed {
-    fail Mistake {
-      reason: "the opening stock and the oil pressed come to more than {Int.max_value()} liters",
-    }
-  }
+    // The sites' work
+    ["send", source, target, liters] => :command(:send(@parse_transfer(source, target, liters)))
+    ["press", tank, liters] => :command(:book(@read_pressing(tank, liters)))
+    ["bottle", tank, liters] =>
+      :command(:book(@parse_entry(:bottle, tank, liters, only_at: :bottler)))
+    ["waste", tank, liters] => :command(:book(@parse_entry(:waste, tank, liters, only_at: none)))
+    ["undo", tank] => :command(:undo(@find_tank(tank)))
+    ["snapshot", site] => :command(:snapshot(parse_site(site)))
+    ["wait", ticks] => :command(:wait(parse_ticks(ticks)))
 
-  @pressed += liters
-}
+    // Reports
+    ["show"] => :show
+    ["reconcile", first, second] => :reconcile(Box.of(parse_period(first, second)))
 
-fn Script.add_tank(edit self, name: Str, liters: Liters) {
-  (site_name, some(own_name)) = name.cut('.') else expected("a name such as mill.press", name)
-  site = parse_site(site_name)
-  if own_name.is_empty() or own_name.char_list().any(c => c.is_unsafe_to_print()) {
-    expected("a name such as mill.press", name)
-  }
-
-  if @tanks.has(name) {
-    fail Mistake { reason: "there's already a tank called {name}" }
-  }
-
-  @opening_stock = @opening_stock.checked_add(liters)
-    else fail Mistake { reason: "the tanks hold more than {Int.max_value()} liters in all" }
-
-  @tanks[name] = Tank { site, index: @names[Int(site)].size }
-  @names[Int(site)].push(name)
-  @openings[Int(site)].push(liters)
-}
-
-fn Script.parse_command(self, line_number: Size, words: [Str]) -> Command {
-  match words {
-    ["send", source, target, liters] => :send(@parse_transfer(source, target, liters))
-    ["press", tank, liters] => :book(@parse_entry(:press, tank, liters, only_at: :mill))
-    ["bottle", tank, liters] => :book(@parse_entry(:bottle, tank, liters, only_at: :bottler))
-    ["waste", tank, liters] => :book(@parse_entry(:waste, tank, liters, only_at: none))
-    ["undo", tank] => :undo(@find_tank(tank))
-    ["snapshot", site] => :snapshot(parse_site(site))
-    ["wait", ticks] => :wait(parse_ticks(ticks))
-    ["crashes", chance, "for", downtime] =>
-      :crashes(Crashes { chance: parse_percent(chance), downtime: parse_span(downtime) })
-    ["crash", site] => :crash(parse_site(site))
-    ["crash", site, "before", point] => :crash_before(
-      parse_site(site),
-      CrashPoint.from_name(point) else expected("saving or sending", point),
-      line_number,
-    )
-    ["restart", site] => :restart(parse_site(site))
-    else => :network(parse_change(line_number, words))
-  }
-}
-
-fn parse_change(line_number: Size, words: [Str]) -> Change {
-  match words {
-    ["loss", chance] => :loss(parse_percent(chance))
-    ["repeats", chance] => :repeats(parse_percent(chance))
-    ["delays", span] => :delays(parse_span(span))
-    ["cut", a, b] => :cut(parse_site(a), parse_other_site(b, than: a))
-    ["mend", a, b] => :mend(parse_site(a), parse_other_site(b, than: a))
-    ["lose", kind, from, to] => parse_plan(line_number, kind, from, to, :lose)
-    ["repeat", kind, from, to] => parse_plan(line_number, kind, from, to, :repeat)
+    // The network
+    ["loss", chance] => :command(:network(:loss(parse_percent(chance))))
+    ["repeats", chance] => :command(:network(:repeats(parse_percent(chance))))
+    ["delays", span] => :command(:network(:delays(parse_span(span))))
+    ["cut", a, b] => :command(:network(:cut(parse_site(a), parse_other_site(b, than: a))))
+    ["mend", a, b] => :command(:network(:mend(parse_site(a), parse_other_site(b, than: a))))
+    ["lose", kind, from, to] => :command(:network(parse_plan(line_number, kind, from, to, :lose)))
+    ["repeat", kind, from, to] =>
+      :command(:network(parse_plan(line_number, kind, from, to, :repeat)))
     ["delay", kind, from, to, ticks] =>
-      parse_plan(line_number, kind, from, to, :delay(parse_ticks(ticks)))
-    else => {
-      form = form_of(words[0]) else expected("a command such as send, snapshot or wait", words[0])
-      fail Mistake { reason: "expected {form}" }
-    }
+      :command(:network(parse_plan(line_number, kind, from, to, :delay(parse_ticks(ticks)))))
+
+    // Crashes
+    ["crashes", chance, "for", downtime] =>
+      :command(:crashes(Crashes { chance: parse_percent(chance), downtime: parse_span(downtime) }))
+    ["crash", site] => :command(:crash(parse_site(site)))
+    ["crash", site, "before", point] =>
+      :command(:crash_before(parse_site(site), parse_crash_point(point), line_number))
+    ["restart", site] => :command(:restart(parse_site(site)))
+
+    // Anything else is a mistake.
+    [keyword, ..] => reject_line(keyword)
   }
+
+  @steps.push(Step { line_number, action })
+}
+
+// Says which form the line should have had, or else that there's no such command.
+fn reject_line(keyword: Str) -> never {
+  form = form_of(keyword) else expected("a command such as send, snapshot or wait", keyword)
+  fail Mistake { reason: "expected {form}" }
 }
 
 table form_of(keyword: Str) -> Str? {
@@ -161,11 +125,49 @@ table form_of(keyword: Str) -> Str? {
   else        => none
 }
 
+fn Script.set_seed(edit self, word: Str) {
+  if @seed is not none { fail Mistake { reason: "the seed is already set" } }
+  @seed = word.to_int() else expected("a whole number", word)
+}
+
+fn Script.add_tank(edit self, name: Str, liters: Liters) {
+  (site_name, some(own_name)) = name.cut('.') else expected("a name such as mill.press", name)
+  site = parse_site(site_name)
+  if own_name.is_empty() or own_name.char_list().any(c => c.is_unsafe_to_print()) {
+    expected("a name such as mill.press", name)
+  }
+
+  if @tanks.has(name) {
+    fail Mistake { reason: "there's already a tank called {name}" }
+  }
+
+  @opening_stock = @opening_stock.checked_add(liters)
+    else fail Mistake { reason: "the tanks hold more than {Int.max_value()} liters in all" }
+
+  @tanks[name] = Tank { site, index: @names[Int(site)].size }
+  @names[Int(site)].push(name)
+  @openings[Int(site)].push(liters)
+}
+
 fn Script.parse_transfer(self, source_name: Str, target_name: Str, liters: Str) -> Transfer {
   source = @find_tank(source_name)
   target = @find_tank(target_name)
   if source.site == target.site { expected("a tank at another site", target_name) }
   Transfer { source, target, liters: parse_liters(liters) }
+}
+
+// Reads a `press` line, and counts it toward the limit. Oil comes from nowhere else, so if the
+// opening stock and all that's pressed fit in an Int, so does every tank, sum and total.
+fn Script.read_pressing(edit self, name: Str, liters: Str) -> Entry {
+  entry = @parse_entry(:press, name, liters, only_at: :mill)
+  if entry.liters > Int.max_value() - @opening_stock - @pressed {
+    fail Mistake {
+      reason: "the opening stock and the oil pressed come to more than {Int.max_value()} liters",
+    }
+  }
+
+  @pressed += entry.liters
+  entry
 }
 
 fn Script.parse_entry(self, kind: EntryKind, name: Str, liters: Str, only_at: Site?) -> Entry {
@@ -220,6 +222,10 @@ fn parse_site(word: Str) -> Site {
 fn parse_other_site(word: Str, than: Str) -> Site {
   if word == than { expected("another site", word) }
   parse_site(word)
+}
+
+fn parse_crash_point(word: Str) -> CrashPoint {
+  CrashPoint.from_name(word) else expected("saving or sending", word)
 }
 
 fn parse_liters(word: Str) -> Liters {
