@@ -58,7 +58,7 @@ fn print_refusal(line_number: Size, reason: Str) {
 
 fn print_statement(script: Script, firm: Simulation, period: Period) {
   figures = statement.reconcile(firm.cluster, period)
-  Console.print(report.statement_text(script, period, figures).trim_end())
+  Console.print(report.statement_text(script, period, figures))
 }
 
 fn print_event(script: Script, tick: Int, event: Event) {
@@ -70,9 +70,7 @@ fn print_snapshots(script: Script, firm: Simulation, when: Str) {
   complete = snapshots.count(snapshot => snapshot.total() is not none)
   started = snapshots.size.with_noun("snapshot", "snapshots")
   Console.print("== {when}: {complete.with_commas()} of {started} complete")
-  for snapshot in snapshots {
-    Console.print(report.snapshot_text(script, firm, snapshot).trim_end())
-  }
+  for snapshot in snapshots { Console.print(report.snapshot_text(script, firm, snapshot)) }
 }
 
 fn main() -> u8 {

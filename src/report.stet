@@ -1,4 +1,4 @@
-// What the bookkeeper reads.
+// What the bookkeeper reads. No text here ends in a line end, since printing it adds one.
 import unicode
 import ./script { Script }
 import ./simulation { Refusal, Simulation }
@@ -14,45 +14,81 @@ pub fn route_text(script: Script, transfer: Transfer) -> Text {
   "{script.name_of(transfer.source)} -> {script.name_of(transfer.target)}"
 }
 
-// A heading, a line for each missing site, and a row for each tank and transfer in the parts that
-// have come. A complete snapshot ends with its total and its books.
 pub fn snapshot_text(script: Script, firm: Simulation, snapshot: Snapshot) -> Text {
-  var rows = List<List<Text>>(), in_transit = List<Transfer>()
+  match snapshot.total() {
+    some(total) => complete_text(script, snapshot, total)
+    none => incomplete_text(script, firm, snapshot)
+  }
+}
+
+// Lists the oil, its total, and the books that explain that total.
+fn complete_text(script: Script, snapshot: Snapshot, total: Int) -> Text {
+  heading = "snapshot {snapshot_name(snapshot.id)}: complete"
+  rows = oil_rows(script, snapshot) + [["  total", liters_text(total)]]
+  text = "{heading}\n{table_text(rows)}"
+  if books_text(script, snapshot) is some(books) { text + "\n{books}" } else { text }
+}
+
+// Says why each part is missing, and lists the oil in any that have come, with no total.
+fn incomplete_text(script: Script, firm: Simulation, snapshot: Snapshot) -> Text {
+  missing = snapshot.missing()
+  names = missing.map(site => site.name).join(", ")
+  var text = "snapshot {snapshot_name(snapshot.id)}: INCOMPLETE, no part from {names}"
+  for site in missing { text.add("\n  {holdup_text(firm, snapshot.id, site)}") }
+
+  rows = oil_rows(script, snapshot)
+  if rows.is_empty() { text } else { "{text}\n{table_text(rows)}" }
+}
+
+// A label and its liters.
+type TableRow = List<Text>
+
+fn table_text(rows: [TableRow]) -> Text {
+  var text = unicode.format_table(rows, [:left, :right])
+  _ = text.pop()  // the last row's line end
+  text
+}
+
+// The oil in the parts that the starter has.
+fn oil_rows(script: Script, snapshot: Snapshot) -> List<TableRow> {
+  tank_rows(script, snapshot) + transit_rows(script, snapshot)
+}
+
+fn tank_rows(script: Script, snapshot: Snapshot) -> List<TableRow> {
+  var rows = List<TableRow>()
   for site in Site.all {
     part = snapshot.part(site) else continue
     for index, level in part.levels {
       rows.push(["  {script.name_of(Tank { site, index })}", liters_text(level)])
     }
-
-    for transfers in part.in_transit { in_transit.extend(transfers) }
   }
 
-  for transfer in in_transit {
-    rows.push(["  in transit {route_text(script, transfer)}", liters_text(transfer.liters)])
-  }
-
-  var status = "complete", books = ""
-  if snapshot.total() is some(total) {
-    rows.push(["  total", liters_text(total)])
-    books = books_text(script, snapshot)
-  } else {
-    status = "INCOMPLETE, no part from {snapshot.missing().map(site => site.name).join(", ")}"
-  }
-
-  var text = "snapshot {snapshot_name(snapshot.id)}: {status}\n"
-  for site in snapshot.missing() { text.add("  {holdup_text(firm, snapshot.id, site)}\n") }
-  text + unicode.format_table(rows, [:left, :right]) + books
+  rows
 }
 
-// The line that explains a total, or nothing if the snapshot counts no entries.
-fn books_text(script: Script, snapshot: Snapshot) -> Text {
+fn transit_rows(script: Script, snapshot: Snapshot) -> List<TableRow> {
+  var rows = List<TableRow>()
+  for site in Site.all {
+    part = snapshot.part(site) else continue
+    for transfers in part.in_transit {
+      for transfer in transfers {
+        rows.push(["  in transit {route_text(script, transfer)}", liters_text(transfer.liters)])
+      }
+    }
+  }
+
+  rows
+}
+
+// The line that explains a total, or none if the snapshot counts no entries.
+fn books_text(script: Script, snapshot: Snapshot) -> Text? {
   pressed = snapshot.booked(:press)
   bottled = snapshot.booked(:bottle)
   wasted = snapshot.booked(:waste)
-  if pressed == 0 and bottled == 0 and wasted == 0 { return "" }
+  if pressed == 0 and bottled == 0 and wasted == 0 { return none }
 
   "  books: {liters_text(script.opening_stock)} opening + {liters_text(pressed)} pressed"
-    + " - {liters_text(bottled)} bottled - {liters_text(wasted)} wasted\n"
+    + " - {liters_text(bottled)} bottled - {liters_text(wasted)} wasted"
 }
 
 // Why the starter has no part from this site.
@@ -77,15 +113,14 @@ pub fn statement_text(script: Script, period: Period, statement: Statement) -> T
     "opening stock"
   }
 
-  var rows: List<List<Text>> = [["  {first_label}", liters_text(statement.first_total)]]
+  var rows: List<TableRow> = [["  {first_label}", liters_text(statement.first_total)]]
   for row in statement.rows {
     mark = if row.is_net_undone() { " (net undone)" } else { "" }
     rows.push(["  {row.kind.past} {script.name_of(row.tank)}{mark}", liters_text(row.change())])
   }
 
   rows.push(["  total of {period.second.text}", liters_text(statement.second_total)])
-  "== From {first_name(period)} to {period.second.text}\n"
-    + unicode.format_table(rows, [:left, :right])
+  "== From {first_name(period)} to {period.second.text}\n" + table_text(rows)
 }
 
 fn first_name(period: Period) -> Str {
