@@ -2,6 +2,20 @@
 import server/scenarios
 import /src/main { expect_output, late_marker, three_tanks, with_tool }
 
+const first_count: [u8] = embed "../../examples/first-count.oil"
+
+test "README.md's first script counts the oil that's on its way" with scenarios {
+  with_tool(() => expect_output(first_count, """
+    == At the end, tick 3: 1 of 1 snapshot complete
+    snapshot farm-1: complete
+      mill.vat                             780 L
+      farm.north                         5,000 L
+      bottler.line                          40 L
+      in transit mill.vat -> farm.north    120 L
+      total                              5,940 L
+    """))
+}
+
 test "oil is on the right side of an early marker and of a late one" with scenarios {
   with_tool(() => expect_output(late_marker, """
     == At the end, tick 11: 1 of 1 snapshot complete
